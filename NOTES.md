@@ -1,0 +1,20 @@
+# Notes
+
+## Open questions about the spec
+- **When does lingering begin?** The spec only says that the caller passes times in. Here it begins
+  at the first report that finds the key unwanted, and not at the withdrawal. So only `report` takes
+  a time, and a holder who comes and goes between two reports can't put off a stop.
+- **May the combining function depend on the order of the demands?** The spec doesn't say. Here it
+  may: it's always given them in order of holder. Otherwise a holder who left and came back could
+  change the result. The price is that holders need a type with `<`, such as Int or Text.
+
+## Rules that must always hold
+1. A key's combined demand is what I'd get by combining its current holders' demands afresh.
+2. After a report, the supplier has every key that somebody holds, at its combined demand.
+3. Interest that comes and goes between two reports produces nothing.
+4. A key's starts and stops strictly alternate, beginning with a start, and it only changes while
+   it's running.
+5. A key with a holder is never stopped.
+6. An unwanted key lingers for the whole of its time, and the first report after that stops it.
+7. Nothing that one holder does alters another's demands, and replacing my list leaves me with
+   exactly that list.
