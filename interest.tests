@@ -1,0 +1,41 @@
+// In these tests, a demand is a rate.
+fn fastest(rates: [Int]) -> Int { rates.max() else panic("there's always a demand") }
+fn listed(rates: [Int]) -> List<Int> { copy rates }
+
+fn sensors() -> Registry<Text, Text, Int, Int> { Registry.new(fastest) }
+
+test "a key's combined demand follows its holders" {
+  var registry = sensors()
+  expect registry.combined("wind") is none
+  registry.declare("ann", "wind", 5)
+  registry.declare("bob", "wind", 9)
+  expect registry.combined("wind") == 9
+  registry.withdraw("bob", "wind")
+  expect registry.combined("wind") == 5
+  registry.withdraw("ann", "wind")
+  expect registry.combined("wind") is none
+}
+
+test "a second demand on a key takes the place of the holder's first" {
+  var registry = sensors()
+  registry.declare("ann", "wind", 9)
+  registry.declare("ann", "wind", 2)
+  expect registry.demand("ann", "wind") == 2 and registry.combined("wind") == 2
+  expect registry.keys_of("ann") == ["wind"]
+}
+
+test "withdrawing what isn't held does nothing" {
+  var registry = sensors()
+  registry.declare("ann", "wind", 5)
+  registry.withdraw("bob", "wind")
+  registry.withdraw("ann", "rain")
+  expect registry.combined("wind") == 5 and registry.keys_of("bob").is_empty()
+}
+
+test "demands are combined in order of holder, whoever came first" {
+  var registry = Registry<Text, Text, Int, List<Int>>.new(listed)
+  registry.declare("cat", "wind", 1)
+  registry.declare("ann", "wind", 2)
+  registry.declare("bob", "wind", 3)
+  expect registry.combined("wind") == [2, 3, 1]
+}
