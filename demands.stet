@@ -16,6 +16,8 @@ pub fn Demands.get(self, holder: H, key: K) -> read D? {
   holders.get(holder)
 }
 
+pub fn Demands.is_held(self, key: K) -> Bool { @by_key.has(key) }
+
 // Returns the demands on a key in order of holder, or none if nobody holds it.
 pub fn Demands.on(self, key: K) -> List<D>? {
   holders = try @by_key.get(key)

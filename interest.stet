@@ -5,25 +5,43 @@ pub module
 
 import ./demands { Demands }
 
+// What a supplier needs to hear about one key.
+pub type Notice<C> = start(C) | change(before: C, after: C) | stop
+
 // H names a holder, and K is a key. D is one holder's demand on a key, and C is what a key's
 // demands combine into.
 pub type Registry<H: Key + Ordered + Copy + Owned, K: Key + Copy + Owned, D: Equal + Copy + Owned, C: Equal + Copy + Owned> {
   combine: fn([D]) -> C,
   demands: Demands<H, K, D>,
+  // The keys that have been started and not stopped, each with the demand that was last reported.
+  pub readonly supplied: Map<K, C>,
+  // The keys whose demands have changed since the last report, which needn't look at any others.
+  touched: Set<K>,
 }
 
 // `combine` is given all the demands on one key, in order of holder. There's always at least one.
 pub fn Registry.new(take combine: fn([D]) -> C) -> Registry<H, K, D, C> {
-  Registry { combine, demands: Demands.new() }
+  Registry { combine, demands: Demands.new(), supplied: Map(), touched: Set() }
 }
 
 // Sets a holder's demand on a key, in place of any that it had there.
 pub fn Registry.declare(edit self, holder: H, key: K, take demand: D) {
+  if @demands.get(holder, key) is some(held) and held == demand { return }
   @demands.put(holder, key, demand)
+  @touched.add(key)
 }
 
 // Removes a holder's demand on a key, if it has one.
-pub fn Registry.withdraw(edit self, holder: H, key: K) { _ = @demands.remove(holder, key) }
+pub fn Registry.withdraw(edit self, holder: H, key: K) {
+  if not @demands.remove(holder, key) { return }
+
+  // A key that came and went unreported is forgotten at once, so that such keys can't pile up.
+  if @demands.is_held(key) or @supplied.has(key) {
+    @touched.add(key)
+  } else {
+    @touched.swap_remove(key)
+  }
+}
 
 pub fn Registry.demand(self, holder: H, key: K) -> read D? { @demands.get(holder, key) }
 
@@ -32,3 +50,33 @@ pub fn Registry.keys_of(self, holder: H) -> List<K> { @demands.keys_of(holder) }
 
 // Combines the demands that are on a key now, or returns none if nobody holds it.
 pub fn Registry.combined(self, key: K) -> C? { @combine(try @demands.on(key)) }
+
+// Returns what the supplier needs to hear, with at most one notice for each key, and takes it as
+// heard. Stops come first, so that a supplier with limited room frees it before it needs more.
+pub fn Registry.report(edit self) -> Map<K, Notice<C>> {
+  touched = replace(edit @touched, Set())
+  var notices = Map<K, Notice<C>>()
+  for key in touched {
+    if not @demands.is_held(key) and @supplied.swap_remove(key) is not none { notices[key] = :stop }
+  }
+
+  for key in touched {
+    wanted = @combined(key) else continue
+    if supply(edit @supplied, key, wanted) is some(notice) { notices[key] = notice }
+  }
+
+  notices
+}
+
+// Records that a key is supplied as it's wanted, and returns the notice that this takes, if any.
+fn supply<K: Key + Copy + Owned, C: Equal + Copy + Owned>(
+  edit supplied: Map<K, C>,
+  key: K,
+  take wanted: C,
+) -> Notice<C>? {
+  if supplied.get(key) is some(current) and current == wanted { return none }
+  match supplied.put(key, wanted) {
+    some(before) => :change(before, wanted)
+    none => :start(wanted)
+  }
+}

@@ -39,3 +39,66 @@ test "demands are combined in order of holder, whoever came first" {
   registry.declare("bob", "wind", 3)
   expect registry.combined("wind") == [2, 3, 1]
 }
+
+test "a key is started, changed and stopped, and each is reported once" {
+  var registry = sensors()
+  registry.declare("ann", "wind", 5)
+  expect registry.report().into_list() == [("wind", :start(5))]
+  expect registry.report().is_empty()
+  registry.declare("bob", "wind", 9)
+  expect registry.report().into_list() == [("wind", :change(5, 9))]
+  expect registry.supplied.get("wind") == 9
+  registry.withdraw("ann", "wind")
+  registry.withdraw("bob", "wind")
+  expect registry.report().into_list() == [("wind", :stop)]
+  expect registry.report().is_empty() and registry.supplied.is_empty()
+}
+
+test "a holder who doesn't alter the combined demand isn't reported" {
+  var registry = sensors()
+  registry.declare("ann", "wind", 9)
+  _ = registry.report()
+  registry.declare("bob", "wind", 5)
+  expect registry.report().is_empty()
+}
+
+test "interest that comes and goes between two reports produces nothing" {
+  var registry = sensors()
+  registry.declare("ann", "wind", 5)
+  _ = registry.report()
+  for key in ["wind", "rain"] {
+    registry.declare("bob", key, 9)
+    registry.withdraw("bob", key)
+  }
+
+  expect not registry.touched.has("rain")
+  expect registry.report().is_empty()
+}
+
+test "a holder who leaves and comes back produces nothing, even if order matters" {
+  var registry = Registry<Text, Text, Int, List<Int>>.new(listed)
+  registry.declare("ann", "wind", 1)
+  registry.declare("bob", "wind", 2)
+  _ = registry.report()
+  registry.withdraw("ann", "wind")
+  registry.declare("ann", "wind", 1)
+  expect registry.report().is_empty()
+}
+
+test "a key that passes from one holder to another isn't restarted" {
+  var registry = sensors()
+  registry.declare("ann", "wind", 5)
+  _ = registry.report()
+  registry.withdraw("ann", "wind")
+  registry.declare("bob", "wind", 5)
+  expect registry.report().is_empty()
+}
+
+test "stops come first" {
+  var registry = sensors()
+  registry.declare("ann", "wind", 5)
+  _ = registry.report()
+  registry.declare("ann", "rain", 1)
+  registry.withdraw("ann", "wind")
+  expect registry.report().into_list() == [("wind", :stop), ("rain", :start(1))]
+}
