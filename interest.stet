@@ -43,6 +43,18 @@ pub fn Registry.withdraw(edit self, holder: H, key: K) {
   }
 }
 
+// Makes `demands` the holder's whole list, and withdraws it from every other key.
+pub fn Registry.replace(edit self, holder: H, demands: Map<K, D>) {
+  for key in @keys_of(holder) {
+    if not demands.has(key) { @withdraw(holder, key) }
+  }
+
+  for key, demand in demands { @declare(holder, key, demand) }
+}
+
+// Removes all of a holder's demands.
+pub fn Registry.withdraw_all(edit self, holder: H) { @replace(holder, Map()) }
+
 pub fn Registry.demand(self, holder: H, key: K) -> read D? { @demands.get(holder, key) }
 
 // Returns the keys that a holder has a demand on, in no particular order.

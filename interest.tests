@@ -102,3 +102,31 @@ test "stops come first" {
   registry.withdraw("ann", "wind")
   expect registry.report().into_list() == [("wind", :stop), ("rain", :start(1))]
 }
+
+test "replacing a list reports only how it differs" {
+  var registry = sensors()
+  registry.replace("ann", Map.of_pairs([("wind", 5), ("rain", 1), ("heat", 2)]))
+  _ = registry.report()
+  registry.replace("ann", Map.of_pairs([("rain", 1), ("heat", 3), ("fog", 4)]))
+  expect registry.keys_of("ann").sorted() == ["fog", "heat", "rain"]
+  expect registry.report().into_list()
+    == [("wind", :stop), ("heat", :change(2, 3)), ("fog", :start(4))]
+}
+
+test "replacing a list with the same one leaves nothing to combine" {
+  var registry = sensors()
+  registry.replace("ann", Map.of_pairs([("wind", 5), ("rain", 1)]))
+  _ = registry.report()
+  registry.replace("ann", Map.of_pairs([("rain", 1), ("wind", 5)]))
+  expect registry.touched.is_empty()
+}
+
+test "a holder who withdraws everything leaves the others as they were" {
+  var registry = sensors()
+  registry.replace("ann", Map.of_pairs([("wind", 9), ("rain", 1)]))
+  registry.declare("bob", "wind", 5)
+  _ = registry.report()
+  registry.withdraw_all("ann")
+  expect registry.keys_of("ann").is_empty() and registry.demand("bob", "wind") == 5
+  expect registry.report().into_list() == [("rain", :stop), ("wind", :change(9, 5))]
+}
