@@ -3,7 +3,11 @@
 
 pub module
 
+import ./deadlines { Deadlines }
 import ./demands { Demands }
+
+// How long a key stays supplied after a report finds that nobody wants it.
+pub type Linger = Duration where it >= 0s
 
 // What a supplier needs to hear about one key.
 pub type Notice<C> = start(C) | change(before: C, after: C) | stop
@@ -12,16 +16,27 @@ pub type Notice<C> = start(C) | change(before: C, after: C) | stop
 // demands combine into.
 pub type Registry<H: Key + Ordered + Copy + Owned, K: Key + Copy + Owned, D: Equal + Copy + Owned, C: Equal + Copy + Owned> {
   combine: fn([D]) -> C,
+  pub readonly linger: Linger,
   demands: Demands<H, K, D>,
   // The keys that have been started and not stopped, each with the demand that was last reported.
   pub readonly supplied: Map<K, C>,
-  // The keys whose demands have changed since the last report, which needn't look at any others.
+  // The supplied keys that had no holder at the last report, each with the time to stop it.
+  lingering: Deadlines<K>,
+  // The held or supplied keys whose demands have changed since the last report. The next report
+  // needn't combine any others.
   touched: Set<K>,
 }
 
 // `combine` is given all the demands on one key, in order of holder. There's always at least one.
-pub fn Registry.new(take combine: fn([D]) -> C) -> Registry<H, K, D, C> {
-  Registry { combine, demands: Demands.new(), supplied: Map(), touched: Set() }
+pub fn Registry.new(take combine: fn([D]) -> C, linger: Linger = 0s) -> Registry<H, K, D, C> {
+  Registry {
+    combine,
+    linger,
+    demands: Demands.new(),
+    supplied: Map(),
+    lingering: Deadlines.new(),
+    touched: Set(),
+  }
 }
 
 // Sets a holder's demand on a key, in place of any that it had there.
@@ -63,13 +78,30 @@ pub fn Registry.keys_of(self, holder: H) -> List<K> { @demands.keys_of(holder) }
 // Combines the demands that are on a key now, or returns none if nobody holds it.
 pub fn Registry.combined(self, key: K) -> C? { @combine(try @demands.on(key)) }
 
+// Returns the time at which a lingering key is due to stop. It's as of the last report, so a holder
+// who has come or gone since then doesn't show.
+pub fn Registry.lingers_until(self, key: K) -> MonotonicTime? { @lingering.get(key) }
+
+// Returns the earliest time at which a report may have something to say, or none if it can't until
+// a demand changes. If one has changed since the last report, that's the distant past.
+pub fn Registry.next_report_at(self) -> MonotonicTime? {
+  if @touched.is_empty() { @lingering.earliest() } else { MonotonicTime.distant_past() }
+}
+
 // Returns what the supplier needs to hear, with at most one notice for each key, and takes it as
 // heard. Stops come first, so that a supplier with limited room frees it before it needs more.
-pub fn Registry.report(edit self) -> Map<K, Notice<C>> {
+//
+// A key that this report is the first to find unwanted lingers until `now + linger`.
+pub fn Registry.report(edit self, now: MonotonicTime) -> Map<K, Notice<C>> {
   touched = replace(edit @touched, Set())
-  var notices = Map<K, Notice<C>>()
   for key in touched {
-    if not @demands.is_held(key) and @supplied.swap_remove(key) is not none { notices[key] = :stop }
+    if @demands.is_held(key) { @lingering.cancel(key) } else { @lingering.add(key, now + @linger) }
+  }
+
+  var notices = Map<K, Notice<C>>()
+  for key in @lingering.take_due(now) {
+    @supplied.swap_remove(key)
+    notices[key] = :stop
   }
 
   for key in touched {

@@ -2,7 +2,9 @@
 fn fastest(rates: [Int]) -> Int { rates.max() else panic("there's always a demand") }
 fn listed(rates: [Int]) -> List<Int> { copy rates }
 
-fn sensors() -> Registry<Text, Text, Int, Int> { Registry.new(fastest) }
+fn at(elapsed: Duration) -> MonotonicTime { MonotonicTime.distant_past() + 1h + elapsed }
+
+fn sensors(linger: Linger = 0s) -> Registry<Text, Text, Int, Int> { Registry.new(fastest, linger) }
 
 test "a key's combined demand follows its holders" {
   var registry = sensors()
@@ -43,80 +45,80 @@ test "demands are combined in order of holder, whoever came first" {
 test "a key is started, changed and stopped, and each is reported once" {
   var registry = sensors()
   registry.declare("ann", "wind", 5)
-  expect registry.report().into_list() == [("wind", :start(5))]
-  expect registry.report().is_empty()
+  expect registry.report(at(0s)).into_list() == [("wind", :start(5))]
+  expect registry.report(at(0s)).is_empty()
   registry.declare("bob", "wind", 9)
-  expect registry.report().into_list() == [("wind", :change(5, 9))]
+  expect registry.report(at(0s)).into_list() == [("wind", :change(5, 9))]
   expect registry.supplied.get("wind") == 9
   registry.withdraw("ann", "wind")
   registry.withdraw("bob", "wind")
-  expect registry.report().into_list() == [("wind", :stop)]
-  expect registry.report().is_empty() and registry.supplied.is_empty()
+  expect registry.report(at(0s)).into_list() == [("wind", :stop)]
+  expect registry.report(at(0s)).is_empty() and registry.supplied.is_empty()
 }
 
 test "a holder who doesn't alter the combined demand isn't reported" {
   var registry = sensors()
   registry.declare("ann", "wind", 9)
-  _ = registry.report()
+  _ = registry.report(at(0s))
   registry.declare("bob", "wind", 5)
-  expect registry.report().is_empty()
+  expect registry.report(at(0s)).is_empty()
 }
 
 test "interest that comes and goes between two reports produces nothing" {
   var registry = sensors()
   registry.declare("ann", "wind", 5)
-  _ = registry.report()
+  _ = registry.report(at(0s))
   for key in ["wind", "rain"] {
     registry.declare("bob", key, 9)
     registry.withdraw("bob", key)
   }
 
   expect not registry.touched.has("rain")
-  expect registry.report().is_empty()
+  expect registry.report(at(0s)).is_empty()
 }
 
 test "a holder who leaves and comes back produces nothing, even if order matters" {
   var registry = Registry<Text, Text, Int, List<Int>>.new(listed)
   registry.declare("ann", "wind", 1)
   registry.declare("bob", "wind", 2)
-  _ = registry.report()
+  _ = registry.report(at(0s))
   registry.withdraw("ann", "wind")
   registry.declare("ann", "wind", 1)
-  expect registry.report().is_empty()
+  expect registry.report(at(0s)).is_empty()
 }
 
 test "a key that passes from one holder to another isn't restarted" {
   var registry = sensors()
   registry.declare("ann", "wind", 5)
-  _ = registry.report()
+  _ = registry.report(at(0s))
   registry.withdraw("ann", "wind")
   registry.declare("bob", "wind", 5)
-  expect registry.report().is_empty()
+  expect registry.report(at(0s)).is_empty()
 }
 
 test "stops come first" {
   var registry = sensors()
   registry.declare("ann", "wind", 5)
-  _ = registry.report()
+  _ = registry.report(at(0s))
   registry.declare("ann", "rain", 1)
   registry.withdraw("ann", "wind")
-  expect registry.report().into_list() == [("wind", :stop), ("rain", :start(1))]
+  expect registry.report(at(0s)).into_list() == [("wind", :stop), ("rain", :start(1))]
 }
 
 test "replacing a list reports only how it differs" {
   var registry = sensors()
   registry.replace("ann", Map.of_pairs([("wind", 5), ("rain", 1), ("heat", 2)]))
-  _ = registry.report()
+  _ = registry.report(at(0s))
   registry.replace("ann", Map.of_pairs([("rain", 1), ("heat", 3), ("fog", 4)]))
   expect registry.keys_of("ann").sorted() == ["fog", "heat", "rain"]
-  expect registry.report().into_list()
+  expect registry.report(at(0s)).into_list()
     == [("wind", :stop), ("heat", :change(2, 3)), ("fog", :start(4))]
 }
 
 test "replacing a list with the same one leaves nothing to combine" {
   var registry = sensors()
   registry.replace("ann", Map.of_pairs([("wind", 5), ("rain", 1)]))
-  _ = registry.report()
+  _ = registry.report(at(0s))
   registry.replace("ann", Map.of_pairs([("rain", 1), ("wind", 5)]))
   expect registry.touched.is_empty()
 }
@@ -125,8 +127,83 @@ test "a holder who withdraws everything leaves the others as they were" {
   var registry = sensors()
   registry.replace("ann", Map.of_pairs([("wind", 9), ("rain", 1)]))
   registry.declare("bob", "wind", 5)
-  _ = registry.report()
+  _ = registry.report(at(0s))
   registry.withdraw_all("ann")
   expect registry.keys_of("ann").is_empty() and registry.demand("bob", "wind") == 5
-  expect registry.report().into_list() == [("rain", :stop), ("wind", :change(9, 5))]
+  expect registry.report(at(0s)).into_list() == [("rain", :stop), ("wind", :change(9, 5))]
+}
+
+// Returns a registry in which "wind" was supplied at 5, and was found unwanted at 10s.
+fn lingering_wind(linger: Linger = 30s) -> Registry<Text, Text, Int, Int> {
+  var registry = sensors(linger)
+  registry.declare("ann", "wind", 5)
+  _ = registry.report(at(0s))
+  registry.withdraw("ann", "wind")
+  _ = registry.report(at(10s))
+  registry
+}
+
+test "an unwanted key is stopped when its time is up, and no sooner" {
+  var registry = lingering_wind()
+  expect registry.lingers_until("wind") == at(40s) and registry.next_report_at() == at(40s)
+  expect registry.report(at(40s - 1us)).is_empty()
+  expect registry.supplied.get("wind") == 5 and registry.combined("wind") is none
+  expect registry.report(at(40s)).into_list() == [("wind", :stop)]
+  expect registry.lingers_until("wind") is none and registry.next_report_at() is none
+}
+
+test "a lingering key that's wanted again isn't restarted, even if its time is up" {
+  var registry = lingering_wind()
+  registry.declare("bob", "wind", 5)
+  expect registry.report(at(each(20s, 40s, 99s))).is_empty()
+  expect registry.next_report_at() is none and registry.report(at(1h)).is_empty()
+}
+
+test "a lingering key that's wanted differently is changed" {
+  var registry = lingering_wind()
+  registry.declare("bob", "wind", 7)
+  expect registry.report(at(20s)).into_list() == [("wind", :change(5, 7))]
+}
+
+test "a key that's dropped a second time lingers afresh" {
+  var registry = lingering_wind()
+  registry.declare("bob", "wind", 5)
+  _ = registry.report(at(20s))
+  registry.withdraw("bob", "wind")
+  expect registry.report(at(30s)).is_empty() and registry.report(at(59s)).is_empty()
+  expect registry.report(at(60s)).into_list() == [("wind", :stop)]
+}
+
+test "interest that comes and goes doesn't put off a stop" {
+  var registry = lingering_wind()
+  registry.declare("bob", "wind", 9)
+  registry.withdraw("bob", "wind")
+  expect registry.report(at(39s)).is_empty()
+  expect registry.report(at(40s)).into_list() == [("wind", :stop)]
+}
+
+test "a report is due at once when a demand has changed" {
+  var registry = lingering_wind()
+  registry.declare("ann", "rain", 1)
+  expect registry.next_report_at() == MonotonicTime.distant_past()
+}
+
+test "each key keeps its own deadline if time goes backward" {
+  var registry = lingering_wind()
+  registry.declare("ann", "rain", 1)
+  _ = registry.report(at(2s))
+  registry.withdraw("ann", "rain")
+  expect registry.report(at(1s)).is_empty() and registry.next_report_at() == at(31s)
+  expect registry.report(at(31s)).into_list() == [("rain", :stop)]
+  expect registry.report(at(40s)).into_list() == [("wind", :stop)]
+}
+
+test "a report in the distant future stops every unwanted key, however long the linger" {
+  var registry = lingering_wind(each(30s, Duration.from_seconds(Int.max_value())))
+  registry.replace("ann", Map.of_pairs([("rain", 1), ("heat", 2)]))
+  _ = registry.report(at(20s))
+  registry.withdraw("ann", "rain")
+  expect registry.report(MonotonicTime.distant_future())
+    == Map.of_pairs([("wind", :stop), ("rain", :stop)])
+  expect registry.supplied.keys() == ["heat"]
 }
