@@ -24,6 +24,11 @@ pub fn Demands.on(self, key: K) -> List<D>? {
   holders.values()
 }
 
+pub fn Demands.holders_of(self, key: K) -> List<H> {
+  holders = @by_key.get(key) else return []
+  holders.keys()
+}
+
 pub fn Demands.keys_of(self, holder: H) -> List<K> {
   keys = @by_holder.get(holder) else return []
   keys.keys()

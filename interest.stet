@@ -75,6 +75,9 @@ pub fn Registry.demand(self, holder: H, key: K) -> read D? { @demands.get(holder
 // Returns the keys that a holder has a demand on, in no particular order.
 pub fn Registry.keys_of(self, holder: H) -> List<K> { @demands.keys_of(holder) }
 
+// Returns the holders that have a demand on a key, in ascending order.
+pub fn Registry.holders_of(self, key: K) -> List<H> { @demands.holders_of(key) }
+
 // Combines the demands that are on a key now, or returns none if nobody holds it.
 pub fn Registry.combined(self, key: K) -> C? { @combine(try @demands.on(key)) }
 

@@ -40,6 +40,8 @@ test "demands are combined in order of holder, whoever came first" {
   registry.declare("ann", "wind", 2)
   registry.declare("bob", "wind", 3)
   expect registry.combined("wind") == [2, 3, 1]
+  expect registry.holders_of("wind") == ["ann", "bob", "cat"]
+  expect registry.holders_of("rain").is_empty()
 }
 
 test "a key is started, changed and stopped, and each is reported once" {
