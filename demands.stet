@@ -8,15 +8,29 @@ pub type Demands<H: Key + Ordered + Copy + Owned, K: Key + Copy + Owned, D: Copy
   by_key: Map<K, SortedMap<H, D>>,
   by_holder: Map<H, Set<K>>,
 }
+  claim every _, holders in @by_key { holders.is_valid() and holders.entries().size > 0 }
+  claim every holder: H, key: K {
+    (@by_key.get(key) is some(holders) and holders.has(holder))
+      == (@by_holder.get(holder) is some(keys) and keys.has(key))
+  }
 
-pub fn Demands.new() -> Demands<H, K, D> { Demands { by_key: Map(), by_holder: Map() } }
+pub fn Demands.new() -> Demands<H, K, D> {
+  claim every key: K { not result.is_held(key) }
+
+  Demands { by_key: Map(), by_holder: Map() }
+}
 
 pub fn Demands.get(self, holder: H, key: K) -> read D? {
   holders = try @by_key.get(key)
   holders.get(holder)
 }
 
-pub fn Demands.is_held(self, key: K) -> Bool { @by_key.has(key) }
+pub fn Demands.is_held(self, key: K) -> Bool {
+  claim result == any holder: H { @get(holder, key) is not none }
+
+  prove if @by_key.get(key) is some(holders) { @get(holders.entries()[0].key, key) is not none }
+  @by_key.has(key)
+}
 
 // Returns the demands on a key in order of holder, or none if nobody holds it.
 pub fn Demands.on(self, key: K) -> List<D>? {
@@ -25,22 +39,34 @@ pub fn Demands.on(self, key: K) -> List<D>? {
 }
 
 pub fn Demands.holders_of(self, key: K) -> List<H> {
+  claim every holder: H { result.has(holder) == (@get(holder, key) is not none) }
+  claim every i in 1..result.size { result[i - 1] < result[i] }
+
   holders = @by_key.get(key) else return []
   holders.keys()
 }
 
 pub fn Demands.keys_of(self, holder: H) -> List<K> {
+  claim every key: K { result.has(key) == (@get(holder, key) is not none) }
+
   keys = @by_holder.get(holder) else return []
   keys.keys()
 }
 
 pub fn Demands.put(edit self, holder: H, key: K, take demand: D) {
+  claim identical(@get(holder, key), some(old demand))
+  claim @differs_only_at(old self, holder, key)
+
   _ = @by_key.get_or_insert(key, SortedMap.new()).put(holder, demand)
   @by_holder.get_or_insert(holder, Set()).add(key)
 }
 
 // Returns whether the holder had a demand on the key.
 pub fn Demands.remove(edit self, holder: H, key: K) -> Bool {
+  claim result == ((old self).get(holder, key) is not none)
+  claim @get(holder, key) is none
+  claim @differs_only_at(old self, holder, key)
+
   edit holders = @by_key.get(key) else return false
   if holders.remove(holder) is none { return false }
   if holders.is_empty() { @by_key.swap_remove(key) }
@@ -49,4 +75,13 @@ pub fn Demands.remove(edit self, holder: H, key: K) -> Bool {
   keys.swap_remove(key)
   if keys.is_empty() { @by_holder.swap_remove(holder) }
   true
+}
+
+pub spec fn Demands.differs_only_at(self, before: Demands<H, K, D>, holder: H, key: K) -> Bool {
+  (every other: K {
+    other == key or identical(@by_key.get(other), before.by_key.get(other))
+  })
+    and every other: H {
+      other == holder or identical(@get(other, key), before.get(other, key))
+    }
 }

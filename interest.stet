@@ -102,7 +102,7 @@ pub fn Registry.report(edit self, now: MonotonicTime) -> Map<K, Notice<C>> {
   }
 
   var notices = Map<K, Notice<C>>()
-  for key in @lingering.take_due(now) {
+  while @lingering.pop_due(now) is some(key) {
     @supplied.swap_remove(key)
     notices[key] = :stop
   }
