@@ -32,10 +32,10 @@ pub fn Demands.is_held(self, key: K) -> Bool {
   @by_key.has(key)
 }
 
-// Returns the demands on a key in order of holder, or none if nobody holds it.
-pub fn Demands.on(self, key: K) -> List<D>? {
+// Combines the demands on a key in order of holder, or returns none if nobody holds it.
+pub fn Demands.combined<H, K, D, C: Owned>(self, key: K, combine: fn([D]) -> C) -> C? {
   holders = try @by_key.get(key)
-  holders.values()
+  combine(holders.values())
 }
 
 pub fn Demands.holders_of(self, key: K) -> List<H> {
@@ -65,10 +65,13 @@ pub fn Demands.put(edit self, holder: H, key: K, take demand: D) {
 pub fn Demands.remove(edit self, holder: H, key: K) -> Bool {
   claim result == ((old self).get(holder, key) is not none)
   claim @get(holder, key) is none
+  claim result or identical(self, old self)
   claim @differs_only_at(old self, holder, key)
 
-  edit holders = @by_key.get(key) else return false
-  if holders.remove(holder) is none { return false }
+  if @get(holder, key) is none { return false }
+
+  edit holders = @by_key[key]
+  _ = holders.remove(holder)
   if holders.is_empty() { @by_key.swap_remove(key) }
 
   edit keys = @by_holder[holder]

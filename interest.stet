@@ -26,6 +26,23 @@ pub type Registry<H: Key + Ordered + Copy + Owned, K: Key + Copy + Owned, D: Equ
   // needn't combine any others.
   touched: Set<K>,
 }
+  claim every key: K {
+    if @lingering.get(key) is not none { @supplied.has(key) }
+  }
+  claim every key in @touched { @demands.is_held(key) or @supplied.has(key) }
+
+  // A key that hasn't been touched is as the last report left it.
+  claim every key: K {
+    if not @touched.has(key) {
+      if @demands.is_held(key) {
+        @supplied.has(key)
+          and @lingering.get(key) is none
+          and if @demands.combined(key, @combine) returns wanted { @supplied.get(key) == wanted }
+      } else {
+        @supplied.has(key) == (@lingering.get(key) is not none)
+      }
+    }
+  }
 
 // `combine` is given all the demands on one key, in order of holder. There's always at least one.
 pub fn Registry.new(take combine: fn([D]) -> C, linger: Linger = 0s) -> Registry<H, K, D, C> {
@@ -79,7 +96,7 @@ pub fn Registry.keys_of(self, holder: H) -> List<K> { @demands.keys_of(holder) }
 pub fn Registry.holders_of(self, key: K) -> List<H> { @demands.holders_of(key) }
 
 // Combines the demands that are on a key now, or returns none if nobody holds it.
-pub fn Registry.combined(self, key: K) -> C? { @combine(try @demands.on(key)) }
+pub fn Registry.combined(self, key: K) -> C? { @demands.combined(key, @combine) }
 
 // Returns the time at which a lingering key is due to stop. It's as of the last report, so a holder
 // who has come or gone since then doesn't show.
@@ -96,19 +113,93 @@ pub fn Registry.next_report_at(self) -> MonotonicTime? {
 //
 // A key that this report is the first to find unwanted lingers until `now + linger`.
 pub fn Registry.report(edit self, now: MonotonicTime) -> Map<K, Notice<C>> {
+  // Starts and stops alternate, and the notices are all that changes what's supplied.
+  claim every key: K {
+    leads_to(result.get(key), (old @supplied).get(key), @supplied.get(key))
+  }
+
+  // A held key is never stopped.
+  claim every key: K {
+    if @demands.is_held(key) {
+      result.get(key) is not some(:stop) and @supplied.has(key) and @lingers_until(key) is none
+    }
+  }
+
+  // It's supplied at its combined demand.
+  claim every key: K {
+    if @combined(key) returns some(wanted) { @supplied.get(key) == wanted }
+  }
+
+  // An unwanted key is stopped exactly when its time is up, and nothing else is said of it.
+  claim every key: K {
+    if not @demands.is_held(key) {
+      deadline = (old self).lingers_until(key) else (now + @linger)
+      if not (old @supplied).has(key) {
+        not result.has(key)
+      } else if deadline <= now {
+        result.get(key) is some(:stop)
+      } else {
+        not result.has(key) and @lingers_until(key) == deadline
+      }
+    }
+  }
+
+  claim identical(@demands, old @demands)
+    and identical(@combine, old @combine)
+    and @linger == old @linger
+
   touched = replace(edit @touched, Set())
   for key in touched {
+    invariant every other: K {
+      @lingering.get(other)
+        == if not touched.has(other) or _rest.has(other) {
+          (old @lingering).get(other)
+        } else if @demands.is_held(other) {
+          none
+        } else {
+          some((old @lingering).get(other) else (now + @linger))
+        }
+    }
+
     if @demands.is_held(key) { @lingering.cancel(key) } else { @lingering.add(key, now + @linger) }
   }
 
   var notices = Map<K, Notice<C>>()
+  spec planned = @lingering
   while @lingering.pop_due(now) is some(key) {
+    invariant every other: K {
+      if notices.has(other) {
+        notices[other] is :stop
+          and planned.get(other) is some(deadline)
+          and deadline <= now
+          and @lingering.get(other) is none
+          and not @supplied.has(other)
+      } else {
+        @lingering.get(other) == planned.get(other)
+          and @supplied.get(other) == (old @supplied).get(other)
+      }
+    }
+
     @supplied.swap_remove(key)
     notices[key] = :stop
   }
 
+  spec stops = notices
+  spec kept = @supplied
   for key in touched {
-    wanted = @combined(key) else continue
+    invariant every other: K {
+      if touched.has(other) and not _rest.has(other) and @demands.is_held(other) {
+        @supplied.has(other)
+          and leads_to(notices.get(other), kept.get(other), @supplied.get(other))
+          and if @demands.combined(other, @combine) returns wanted {
+            @supplied.get(other) == wanted
+          }
+      } else {
+        notices.get(other) == stops.get(other) and @supplied.get(other) == kept.get(other)
+      }
+    }
+
+    wanted = @demands.combined(key, @combine) else continue
     if supply(edit @supplied, key, wanted) is some(notice) { notices[key] = notice }
   }
 
@@ -125,5 +216,15 @@ fn supply<K: Key + Copy + Owned, C: Equal + Copy + Owned>(
   match supplied.put(key, wanted) {
     some(before) => :change(before, wanted)
     none => :start(wanted)
+  }
+}
+
+// Whether a notice, or the lack of one, is what takes a key's supply from `before` to `after`.
+pub spec fn leads_to<C: Equal + Copy + Owned>(notice: Notice<C>?, before: C?, after: C?) -> Bool {
+  match notice {
+    none => after == before
+    some(:start(demand)) => before is none and after == demand
+    some(:change(from, to)) => before == from and after == to and from != to
+    some(:stop) => before is not none and after is none
   }
 }
