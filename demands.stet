@@ -88,3 +88,9 @@ pub spec fn Demands.differs_only_at(self, before: Demands<H, K, D>, holder: H, k
       other == holder or identical(@get(other, key), before.get(other, key))
     }
 }
+
+pub spec fn Demands.differs_only_for(self, before: Demands<H, K, D>, holder: H) -> Bool {
+  every other: H, key: K {
+    other == holder or identical(@get(other, key), before.get(other, key))
+  }
+}

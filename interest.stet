@@ -46,6 +46,11 @@ pub type Registry<H: Key + Ordered + Copy + Owned, K: Key + Copy + Owned, D: Equ
 
 // `combine` is given all the demands on one key, in order of holder. There's always at least one.
 pub fn Registry.new(take combine: fn([D]) -> C, linger: Linger = 0s) -> Registry<H, K, D, C> {
+  claim result.supplied.is_empty()
+    and result.linger == linger
+    and identical(result.combine, old combine)
+  claim every holder: H, key: K { result.demand(holder, key) is none }
+
   Registry {
     combine,
     linger,
@@ -58,6 +63,10 @@ pub fn Registry.new(take combine: fn([D]) -> C, linger: Linger = 0s) -> Registry
 
 // Sets a holder's demand on a key, in place of any that it had there.
 pub fn Registry.declare(edit self, holder: H, key: K, take demand: D) {
+  claim @demand(holder, key) == old demand
+  claim @demands.differs_only_at(old @demands, holder, key)
+  claim identical(@supplied, old @supplied) and identical(@lingering, old @lingering)
+
   if @demands.get(holder, key) is some(held) and held == demand { return }
   @demands.put(holder, key, demand)
   @touched.add(key)
@@ -65,6 +74,10 @@ pub fn Registry.declare(edit self, holder: H, key: K, take demand: D) {
 
 // Removes a holder's demand on a key, if it has one.
 pub fn Registry.withdraw(edit self, holder: H, key: K) {
+  claim @demand(holder, key) is none
+  claim @demands.differs_only_at(old @demands, holder, key)
+  claim identical(@supplied, old @supplied) and identical(@lingering, old @lingering)
+
   if not @demands.remove(holder, key) { return }
 
   // A key that came and went unreported is forgotten at once, so that such keys can't pile up.
@@ -77,15 +90,38 @@ pub fn Registry.withdraw(edit self, holder: H, key: K) {
 
 // Makes `demands` the holder's whole list, and withdraws it from every other key.
 pub fn Registry.replace(edit self, holder: H, demands: Map<K, D>) {
-  for key in @keys_of(holder) {
+  claim every key: K { @demand(holder, key) == demands.get(key) }
+  claim @demands.differs_only_for(old @demands, holder)
+  claim identical(@supplied, old @supplied) and identical(@lingering, old @lingering)
+
+  held = @keys_of(holder)
+  for at, key in held {
+    invariant @demands.differs_only_for(old @demands, holder)
+    invariant every other: K {
+      @demand(holder, other) is none or demands.has(other) or held[at..].has(other)
+    }
+
     if not demands.has(key) { @withdraw(holder, key) }
   }
 
-  for key, demand in demands { @declare(holder, key, demand) }
+  for key, demand in demands {
+    invariant @demands.differs_only_for(old @demands, holder)
+    invariant every other: K {
+      _rest.has(other) or @demand(holder, other) == demands.get(other)
+    }
+
+    @declare(holder, key, demand)
+  }
 }
 
 // Removes all of a holder's demands.
-pub fn Registry.withdraw_all(edit self, holder: H) { @replace(holder, Map()) }
+pub fn Registry.withdraw_all(edit self, holder: H) {
+  claim every key: K { @demand(holder, key) is none }
+  claim @demands.differs_only_for(old @demands, holder)
+  claim identical(@supplied, old @supplied) and identical(@lingering, old @lingering)
+
+  @replace(holder, Map())
+}
 
 pub fn Registry.demand(self, holder: H, key: K) -> read D? { @demands.get(holder, key) }
 
@@ -129,6 +165,9 @@ pub fn Registry.report(edit self, now: MonotonicTime) -> Map<K, Notice<C>> {
   claim every key: K {
     if @combined(key) returns some(wanted) { @supplied.get(key) == wanted }
   }
+
+  // A caller who waits for next_report_at misses nothing.
+  claim result.is_empty() or ((old self).next_report_at() is some(due) and due <= now)
 
   // An unwanted key is stopped exactly when its time is up, and nothing else is said of it.
   claim every key: K {
