@@ -94,3 +94,32 @@ pub spec fn Demands.differs_only_for(self, before: Demands<H, K, D>, holder: H) 
     other == holder or identical(@get(other, key), before.get(other, key))
   }
 }
+
+pub spec fn Demands.listed(self, key: K) -> [D] {
+  holders = @by_key.get(key) else return []
+  holders.entries().map(entry => entry.value)
+}
+
+// What's combined for a key depends only on who wants what, and not on how that came about.
+pub proof fn Demands.history_is_ignored(self, other: Demands<H, K, D>, key: K) {
+  require every holder: H { identical(@get(holder, key), other.get(holder, key)) }
+
+  claim @is_held(key) == other.is_held(key) and identical(@listed(key), other.listed(key))
+
+  if @by_key.get(key) is some(ours) { prove @get(ours.entries()[0].key, key) is not none }
+  if other.by_key.get(key) is some(theirs) {
+    prove other.get(theirs.entries()[0].key, key) is not none
+  }
+
+  if @by_key.get(key) is some(ours) and other.by_key.get(key) is some(theirs) {
+    ours.is_ascending_when_valid()
+    theirs.is_ascending_when_valid()
+    sorted.keys_are_ordered(sorted.keys_of(ours.entries()) + sorted.keys_of(theirs.entries()))
+    prove every entry in ours.entries() { identical(@get(entry.key, key), some(entry.value)) }
+    prove every entry in theirs.entries() {
+      identical(other.get(entry.key, key), some(entry.value))
+    }
+
+    sorted.same_lookups_mean_same_entries(ours.entries(), theirs.entries())
+  }
+}

@@ -15,9 +15,9 @@ pub type Notice<C> = start(C) | change(before: C, after: C) | stop
 // H names a holder, and K is a key. D is one holder's demand on a key, and C is what a key's
 // demands combine into.
 pub type Registry<H: Key + Ordered + Copy + Owned, K: Key + Copy + Owned, D: Equal + Copy + Owned, C: Equal + Copy + Owned> {
-  combine: fn([D]) -> C,
+  pub readonly combine: fn([D]) -> C,
   pub readonly linger: Linger,
-  demands: Demands<H, K, D>,
+  internal readonly demands: Demands<H, K, D>,
   // The keys that have been started and not stopped, each with the demand that was last reported.
   pub readonly supplied: Map<K, C>,
   // The supplied keys that had no holder at the last report, each with the time to stop it.
