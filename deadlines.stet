@@ -21,6 +21,8 @@ pub fn Deadlines.new() -> Deadlines<K> {
 
 pub fn Deadlines.get(self, key: K) -> MonotonicTime? { try @by_key.get(key) }
 
+pub spec fn Deadlines.size(self) -> Int { @by_key.size }
+
 pub fn Deadlines.earliest(self) -> MonotonicTime? {
   claim every key: K {
     if @get(key) is some(deadline) { result is some(first) and first <= deadline }
@@ -45,16 +47,18 @@ pub fn Deadlines.add(edit self, key: K, deadline: MonotonicTime) {
 
 pub fn Deadlines.cancel(edit self, key: K) {
   claim @get(key) is none
+  claim (old self).get(key) is none or @size() < (old self).size()
   claim every other: K { other == key or @get(other) == (old self).get(other) }
 
   deadline = @by_key.swap_remove(key) else return
-  edit keys = @by_time.get(deadline) else panic("every deadline is in both maps")
+  edit keys = @by_time.get(deadline) else never
   keys.swap_remove(key)
   if keys.is_empty() { _ = @by_time.remove(deadline) }
 }
 
 // Removes and returns a key whose deadline is at or before `now`, if there is one.
 pub fn Deadlines.pop_due(edit self, now: MonotonicTime) -> K? {
+  claim result is none or @size() < (old self).size()
   claim if result is some(key) { (old self).get(key) is some(deadline) and deadline <= now }
   claim every key: K {
     @get(key) == if result == key { none } else { (old self).get(key) }

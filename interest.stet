@@ -3,6 +3,8 @@
 
 pub module
 
+must only panic explicitly
+
 import ./deadlines { Deadlines }
 import ./demands { Demands }
 
@@ -206,6 +208,7 @@ pub fn Registry.report(edit self, now: MonotonicTime) -> Map<K, Notice<C>> {
   var notices = Map<K, Notice<C>>()
   spec planned = @lingering
   while @lingering.pop_due(now) is some(key) {
+    decreases @lingering.size()
     invariant every other: K {
       if notices.has(other) {
         notices[other] is :stop
