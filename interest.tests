@@ -209,3 +209,26 @@ test "a report in the distant future stops every unwanted key, however long the 
     == Map.of_pairs([("wind", :stop), ("rain", :stop)])
   expect registry.supplied.keys() == ["heat"]
 }
+
+fn total(rates: [F64]) -> F64 { rates.sum() }
+
+test "passing interest leaves no rounding error in a sum of floats" {
+  var registry = Registry<Int, Text, F64, F64>.new(total)
+  for holder, rate in [0.1, 0.2, 0.3] { registry.declare(holder, "wind", rate) }
+  _ = registry.report(at(0s))
+  registry.declare(9, "wind", 1e20)
+  registry.withdraw(0, "wind")
+  registry.withdraw(9, "wind")
+  registry.declare(0, "wind", 0.1)
+  expect registry.report(at(1s)).is_empty()
+}
+
+test "a NaN is reported again when its key is touched, but is never restarted" {
+  var registry = Registry<Int, Text, F64, F64>.new(total)
+  registry.declare(0, "wind", 0.0 / 0.0)
+  expect registry.report(at(0s))["wind"] is :start(_)
+  expect registry.report(at(1s)).is_empty()
+  registry.declare(1, "wind", 1.0)
+  registry.withdraw(1, "wind")
+  expect registry.report(at(2s))["wind"] is :change(_, _)
+}
