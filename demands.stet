@@ -112,6 +112,7 @@ pub proof fn Demands.history_is_ignored(self, other: Demands<H, K, D>, key: K) {
   }
 
   if @by_key.get(key) is some(ours) and other.by_key.get(key) is some(theirs) {
+    // Both maps are sorted, and each has all of the other's entries.
     ours.is_ascending_when_valid()
     theirs.is_ascending_when_valid()
     sorted.keys_are_ordered(sorted.keys_of(ours.entries()) + sorted.keys_of(theirs.entries()))
