@@ -3,8 +3,6 @@
 
 pub module
 
-must only panic explicitly
-
 import ./deadlines { Deadlines }
 import ./demands { Demands }
 
@@ -39,7 +37,9 @@ pub type Registry<H: Key + Ordered + Copy + Owned, K: Key + Copy + Owned, D: Equ
       if @demands.is_held(key) {
         @supplied.has(key)
           and @lingering.get(key) is none
-          and if @demands.combined(key, @combine) returns wanted { @supplied.get(key) == wanted }
+          and if @demands.combined(key, @combine) returns wanted {
+            is_same(@supplied.get(key), wanted)
+          }
       } else {
         @supplied.has(key) == (@lingering.get(key) is not none)
       }
@@ -65,7 +65,7 @@ pub fn Registry.new(take combine: fn([D]) -> C, linger: Linger = 0s) -> Registry
 
 // Sets a holder's demand on a key, in place of any that it had there.
 pub fn Registry.declare(edit self, holder: H, key: K, take demand: D) {
-  claim @demand(holder, key) == old demand
+  claim @demand(holder, key) is some(held) and is_same(held, old demand)
   claim @demands.differs_only_at(old @demands, holder, key)
   claim identical(@supplied, old @supplied) and identical(@lingering, old @lingering)
 
@@ -92,7 +92,7 @@ pub fn Registry.withdraw(edit self, holder: H, key: K) {
 
 // Makes `demands` the holder's whole list, and withdraws it from every other key.
 pub fn Registry.replace(edit self, holder: H, demands: Map<K, D>) {
-  claim every key: K { @demand(holder, key) == demands.get(key) }
+  claim every key: K { is_same(@demand(holder, key), demands.get(key)) }
   claim @demands.differs_only_for(old @demands, holder)
   claim identical(@supplied, old @supplied) and identical(@lingering, old @lingering)
 
@@ -109,7 +109,7 @@ pub fn Registry.replace(edit self, holder: H, demands: Map<K, D>) {
   for key, demand in demands {
     invariant @demands.differs_only_for(old @demands, holder)
     invariant every other: K {
-      _rest.has(other) or @demand(holder, other) == demands.get(other)
+      _rest.has(other) or is_same(@demand(holder, other), demands.get(other))
     }
 
     @declare(holder, key, demand)
@@ -165,7 +165,7 @@ pub fn Registry.report(edit self, now: MonotonicTime) -> Map<K, Notice<C>> {
 
   // It's supplied at its combined demand.
   claim every key: K {
-    if @combined(key) returns some(wanted) { @supplied.get(key) == wanted }
+    if @combined(key) returns some(wanted) { is_same(@supplied.get(key), some(wanted)) }
   }
 
   // A caller who waits for next_report_at misses nothing.
@@ -189,6 +189,7 @@ pub fn Registry.report(edit self, now: MonotonicTime) -> Map<K, Notice<C>> {
     and identical(@combine, old @combine)
     and @linger == old @linger
 
+  // Lingers are canceled before any key is stopped, so that a key that's held again survives.
   touched = replace(edit @touched, Set())
   for key in touched {
     invariant every other: K {
@@ -218,7 +219,7 @@ pub fn Registry.report(edit self, now: MonotonicTime) -> Map<K, Notice<C>> {
           and not @supplied.has(other)
       } else {
         @lingering.get(other) == planned.get(other)
-          and @supplied.get(other) == (old @supplied).get(other)
+          and identical(@supplied.get(other), (old @supplied).get(other))
       }
     }
 
@@ -234,10 +235,11 @@ pub fn Registry.report(edit self, now: MonotonicTime) -> Map<K, Notice<C>> {
         @supplied.has(other)
           and leads_to(notices.get(other), kept.get(other), @supplied.get(other))
           and if @demands.combined(other, @combine) returns wanted {
-            @supplied.get(other) == wanted
+            is_same(@supplied.get(other), wanted)
           }
       } else {
-        notices.get(other) == stops.get(other) and @supplied.get(other) == kept.get(other)
+        identical(notices.get(other), stops.get(other))
+          and identical(@supplied.get(other), kept.get(other))
       }
     }
 
@@ -261,12 +263,16 @@ fn supply<K: Key + Copy + Owned, C: Equal + Copy + Owned>(
   }
 }
 
+// Like `==`, but also true of a NaN and itself.
+pub spec fn is_same<T: Equal + Exact>(a: T, b: T) -> Bool { a == b or identical(a, b) }
+
 // Whether a notice, or the lack of one, is what takes a key's supply from `before` to `after`.
 pub spec fn leads_to<C: Equal + Copy + Owned>(notice: Notice<C>?, before: C?, after: C?) -> Bool {
   match notice {
-    none => after == before
-    some(:start(demand)) => before is none and after == demand
-    some(:change(from, to)) => before == from and after == to and from != to
+    none => identical(after, before)
+    some(:start(demand)) => before is none and identical(after, some(demand))
+    some(:change(from, to)) =>
+      identical(before, some(from)) and identical(after, some(to)) and from != to
     some(:stop) => before is not none and after is none
   }
 }

@@ -73,3 +73,14 @@ pub fn passing_interest_produces_nothing(
     }
   )
 }
+
+// This call has the package's claims checked for floats too, where a NaN isn't equal to itself.
+pub fn replace_and_report(
+  edit registry: Registry<Text, Text, F64, F64>,
+  holder: Text,
+  demands: Map<Text, F64>,
+  now: MonotonicTime,
+) {
+  registry.replace(holder, demands)
+  _ = registry.report(now)
+}
