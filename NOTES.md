@@ -18,3 +18,16 @@
 6. An unwanted key lingers for the whole of its time, and the first report after that stops it.
 7. Nothing that one holder does alters another's demands, and replacing my list leaves me with
    exactly that list.
+
+## Other rules
+- Demands are compared with `==`. Declaring one that's equal to the holder's present one does
+  nothing.
+- A combined demand that holds a NaN isn't equal to itself. It's reported as a change whenever its
+  key's demands have been edited, even if the edits cancel out, since a real change could be missed
+  otherwise. That's the one exception to rule 3.
+- Time may go backward from one report to the next. Each lingering key keeps the deadline that it
+  was given.
+- A key that was never started doesn't linger.
+- A linger can't be negative, and one that would end after the distant future ends then.
+- Apart from stops coming first, a report's order isn't promised, but the same calls always give the
+  same order.
