@@ -20,8 +20,8 @@
    exactly that list.
 
 ## Other rules
-- Demands are compared with `==`. Declaring one that's equal to the holder's present one does
-  nothing.
+- Declaring the very demand that a holder already has does nothing, and makes no report due. One
+  that's only `==` to it, such as -0.0 for 0.0 or a Set in another order, takes its place.
 - A combined demand that holds a NaN isn't equal to itself. It's reported as a change whenever its
   key's demands have been edited, even if the edits cancel out, since a real change could be missed
   otherwise. That's the one exception to rule 3.

@@ -5,6 +5,12 @@ pub module
 
 import ./deadlines { Deadlines }
 import ./demands { Demands }
+import ./sameness
+
+// Lets the registry tell whether two demands are the very same. Most types meet this by themselves.
+// A record that keeps a float, a Set or a Map in a private field has to say
+// `T is interest.Comparable { may read }`.
+pub trait Comparable = sameness.Comparable
 
 // How long a key stays supplied after a report finds that nobody wants it.
 pub type Linger = Duration where it >= 0s
@@ -14,7 +20,7 @@ pub type Notice<C> = start(C) | change(before: C, after: C) | stop
 
 // H names a holder, and K is a key. D is one holder's demand on a key, and C is what a key's
 // demands combine into.
-pub type Registry<H: Key + Ordered + Copy + Owned, K: Key + Copy + Owned, D: Equal + Copy + Owned, C: Equal + Copy + Owned> {
+pub type Registry<H: Key + Ordered + Copy + Owned, K: Key + Copy + Owned, D: Comparable + Copy + Owned, C: Equal + Copy + Owned> {
   pub readonly combine: fn([D]) -> C,
   pub readonly linger: Linger,
   internal readonly demands: Demands<H, K, D>,
@@ -65,11 +71,12 @@ pub fn Registry.new(take combine: fn([D]) -> C, linger: Linger = 0s) -> Registry
 
 // Sets a holder's demand on a key, in place of any that it had there.
 pub fn Registry.declare(edit self, holder: H, key: K, take demand: D) {
-  claim @demand(holder, key) is some(held) and is_same(held, old demand)
+  claim identical(@demand(holder, key), some(old demand))
   claim @demands.differs_only_at(old @demands, holder, key)
   claim identical(@supplied, old @supplied) and identical(@lingering, old @lingering)
 
-  if @demands.get(holder, key) is some(held) and held == demand { return }
+  // An equal demand isn't enough, since `combine` may tell the two apart.
+  if @demands.get(holder, key) is some(held) and held.is_identical(demand) { return }
   @demands.put(holder, key, demand)
   @touched.add(key)
 }
@@ -92,7 +99,7 @@ pub fn Registry.withdraw(edit self, holder: H, key: K) {
 
 // Makes `demands` the holder's whole list, and withdraws it from every other key.
 pub fn Registry.replace(edit self, holder: H, demands: Map<K, D>) {
-  claim every key: K { is_same(@demand(holder, key), demands.get(key)) }
+  claim every key: K { identical(@demand(holder, key), demands.get(key)) }
   claim @demands.differs_only_for(old @demands, holder)
   claim identical(@supplied, old @supplied) and identical(@lingering, old @lingering)
 
@@ -109,7 +116,7 @@ pub fn Registry.replace(edit self, holder: H, demands: Map<K, D>) {
   for key, demand in demands {
     invariant @demands.differs_only_for(old @demands, holder)
     invariant every other: K {
-      _rest.has(other) or is_same(@demand(holder, other), demands.get(other))
+      _rest.has(other) or identical(@demand(holder, other), demands.get(other))
     }
 
     @declare(holder, key, demand)

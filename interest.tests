@@ -232,3 +232,30 @@ test "a NaN is reported again when its key is touched, but is never restarted" {
   registry.withdraw(1, "wind")
   expect registry.report(at(2s))["wind"] is :change(_, _)
 }
+
+fn period(rates: [F64]) -> F64 { 1.0 / rates[0] }
+
+test "a demand of -0.0 takes the place of 0.0" {
+  var registry = Registry<Int, Text, F64, F64>.new(period)
+  registry.declare(0, "wind", 0.0)
+  _ = registry.report(at(0s))
+  registry.declare(0, "wind", -0.0)
+  expect registry.combined("wind") == -F64.infinity()
+  expect registry.report(at(1s)).into_list() == [("wind", :change(F64.infinity(), -F64.infinity()))]
+}
+
+fn joined(fields: [Set<Text>]) -> Text { fields[0].keys().join(",") }
+
+test "a Set takes the place of an equal one in another order" {
+  var registry = Registry<Int, Text, Set<Text>, Text>.new(joined)
+  registry.declare(0, "wind", Set.of(["a", "b"]))
+  _ = registry.report(at(0s))
+  reordered = Set<Text>.of(["b", "a"])
+  if each(true, false) {
+    registry.declare(0, "wind", reordered)
+  } else {
+    registry.replace(0, Map.of_pairs([("wind", reordered)]))
+  }
+
+  expect registry.report(at(1s)).into_list() == [("wind", :change("a,b", "b,a"))]
+}
