@@ -22,9 +22,8 @@
 ## Other rules
 - Declaring the very demand that a holder already has does nothing, and makes no report due. One
   that's only `==` to it, such as -0.0 for 0.0 or a Set in another order, takes its place.
-- A combined demand that holds a NaN isn't equal to itself. It's reported as a change whenever its
-  key's demands have been edited, even if the edits cancel out, since a real change could be missed
-  otherwise. That's the one exception to rule 3.
+- A combined demand isn't a change if it's `==` to the supplied one, or is the very same value, as
+  one NaN is to another.
 - Time may go backward from one report to the next. Each lingering key keeps the deadline that it
   was given.
 - A key that was never started doesn't linger.

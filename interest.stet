@@ -20,7 +20,7 @@ pub type Notice<C> = start(C) | change(before: C, after: C) | stop
 
 // H names a holder, and K is a key. D is one holder's demand on a key, and C is what a key's
 // demands combine into.
-pub type Registry<H: Key + Ordered + Copy + Owned, K: Key + Copy + Owned, D: Comparable + Copy + Owned, C: Equal + Copy + Owned> {
+pub type Registry<H: Key + Ordered + Copy + Owned, K: Key + Copy + Owned, D: Comparable + Copy + Owned, C: Comparable + Copy + Owned> {
   pub readonly combine: fn([D]) -> C,
   pub readonly linger: Linger,
   internal readonly demands: Demands<H, K, D>,
@@ -258,12 +258,16 @@ pub fn Registry.report(edit self, now: MonotonicTime) -> Map<K, Notice<C>> {
 }
 
 // Records that a key is supplied as it's wanted, and returns the notice that this takes, if any.
-fn supply<K: Key + Copy + Owned, C: Equal + Copy + Owned>(
+fn supply<K: Key + Copy + Owned, C: Comparable + Copy + Owned>(
   edit supplied: Map<K, C>,
   key: K,
   take wanted: C,
 ) -> Notice<C>? {
-  if supplied.get(key) is some(current) and current == wanted { return none }
+  // The second test is for a demand that holds a NaN, and so isn't equal to itself.
+  if supplied.get(key) is some(current) and (current == wanted or current.is_identical(wanted)) {
+    return none
+  }
+
   match supplied.put(key, wanted) {
     some(before) => :change(before, wanted)
     none => :start(wanted)
@@ -279,7 +283,7 @@ pub spec fn leads_to<C: Equal + Copy + Owned>(notice: Notice<C>?, before: C?, af
     none => identical(after, before)
     some(:start(demand)) => before is none and identical(after, some(demand))
     some(:change(from, to)) =>
-      identical(before, some(from)) and identical(after, some(to)) and from != to
+      identical(before, some(from)) and identical(after, some(to)) and not is_same(from, to)
     some(:stop) => before is not none and after is none
   }
 }

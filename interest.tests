@@ -223,14 +223,31 @@ test "passing interest leaves no rounding error in a sum of floats" {
   expect registry.report(at(1s)).is_empty()
 }
 
-test "a NaN is reported again when its key is touched, but is never restarted" {
+const nan = 0.0 / 0.0
+
+test "passing interest produces nothing when the combined demand is a NaN" {
   var registry = Registry<Int, Text, F64, F64>.new(total)
-  registry.declare(0, "wind", 0.0 / 0.0)
+  registry.declare(0, "wind", nan)
   expect registry.report(at(0s))["wind"] is :start(_)
   expect registry.report(at(1s)).is_empty()
   registry.declare(1, "wind", 1.0)
   registry.withdraw(1, "wind")
-  expect registry.report(at(2s))["wind"] is :change(_, _)
+  expect registry.report(at(2s)).is_empty()
+  registry.withdraw(0, "wind")
+  registry.declare(0, "wind", nan)
+  expect registry.report(at(3s)).is_empty()
+  registry.declare(0, "wind", nan)
+  expect registry.next_report_at() is none
+}
+
+fn total_and_count(rates: [F64]) -> (F64, Int) { (rates.sum(), rates.size) }
+
+test "a change beside a NaN is still reported" {
+  var registry = Registry<Int, Text, F64, (F64, Int)>.new(total_and_count)
+  registry.declare(0, "wind", nan)
+  _ = registry.report(at(0s))
+  registry.declare(1, "wind", 1.0)
+  expect registry.report(at(1s))["wind"] is :change((_, 1), (_, 2))
 }
 
 fn period(rates: [F64]) -> F64 { 1.0 / rates[0] }
@@ -258,4 +275,14 @@ test "a Set takes the place of an equal one in another order" {
   }
 
   expect registry.report(at(1s)).into_list() == [("wind", :change("a,b", "b,a"))]
+}
+
+fn first_wins(fields: [Set<Text>]) -> Set<Text> { fields[0] }
+
+test "a combined demand that's equal to the supplied one isn't a change" {
+  var registry = Registry<Int, Text, Set<Text>, Set<Text>>.new(first_wins)
+  registry.declare(1, "wind", Set.of(["a", "b"]))
+  _ = registry.report(at(0s))
+  registry.declare(0, "wind", Set.of(["b", "a"]))
+  expect registry.report(at(1s)).is_empty()
 }
