@@ -1,68 +1,72 @@
 // Compares the registry with a slow model, which looks at every key afresh in each report.
 
-import interest { Notice, Registry }
+import interest { Comparable, Notice, Registry }
 import random
 
 const holders = 3
 const keys = 4
+const choices = 4
+const nan = 0.0 / 0.0
 
 type Holder = Int where 0 <= it < holders
 type Sensor = Int where 0 <= it < keys
-type Rate = Int where 1 <= it <= 3
 type Seconds = Int where 0 <= it <= 4
+
+// Picks one of the demands that a test offers.
+type Choice = Int where 0 <= it < choices
 
 // The clock mostly goes forward, but a caller can pass any time.
 type Tick = Int where -1 <= it <= 3
 
 type Step =
-  | declare(Holder, Sensor, Rate)
+  | declare(Holder, Sensor, Choice)
   | withdraw(Holder, Sensor)
-  | replace(Holder, List<(Sensor, Rate)>)
+  | replace(Holder, List<(Sensor, Choice)>)
   | withdraw_all(Holder)
   | report(Tick)
 
-// `fastest` hides most changes of demand, and `in_order` shows them all, and their order too.
-type Rule = fastest | in_order
+// The model tells values apart by how they print, so that it shares no code with the registry.
+// That shows a NaN and a Set's order. The two zeros print alike, so `period_and_total` shows those.
+fn printed<T: Shown + Copy>(value: T?) -> Text { "{[value]}" }
 
-fn combine(rates: [Int], rule: Rule) -> List<Int> {
-  match rule {
-    :fastest => [rates.max() else panic("there's always a demand")]
-    :in_order => copy rates
-  }
+expect printed(some(Set.of([1, 2]))) != printed(some(Set.of([2, 1])))
+
+fn is_change<C: Equal + Shown>(before: C, after: C) -> Bool {
+  before != after and "{before}" != "{after}"
 }
 
-type Model {
-  rule: Rule,
+type Model<D: Comparable + Shown + Copy + Owned, C: Comparable + Shown + Copy + Owned> {
+  combine: fn([D]) -> C,
   linger: Duration,
-  demands: Map<(Int, Int), Int> = Map(),
-  supplied: Map<Int, List<Int>> = Map(),
+  demands: Map<(Int, Int), D> = Map(),
+  supplied: Map<Int, C> = Map(),
   unwanted_since: Map<Int, MonotonicTime> = Map(),
 }
 
-fn Model.combined(self, key: Int) -> List<Int>? {
-  var rates = List<Int>()
+fn Model.combined(self, key: Int) -> C? {
+  var demands = List<D>()
   for holder in 0..holders {
-    if @demands.get((holder, key)) is some(rate) { rates.push(rate) }
+    if @demands.get((holder, key)) is some(demand) { demands.push(demand) }
   }
 
-  if rates.is_empty() { none } else { combine(rates, @rule) }
+  if demands.is_empty() { none } else { @combine(demands) }
 }
 
-fn Model.replace(edit self, holder: Int, list: [(Sensor, Rate)]) {
+fn Model.replace(edit self, holder: Int, list: [(Int, D)]) {
   @demands.retain((place, _) => place.0 != holder)
-  for (key, rate) in list { @demands[(holder, key)] = rate }
+  for (key, demand) in list { @demands[(holder, key)] = demand }
 }
 
-fn Model.report(edit self, now: MonotonicTime) -> Map<Int, Notice<List<Int>>> {
-  var notices = Map<Int, Notice<List<Int>>>()
+fn Model.report(edit self, now: MonotonicTime) -> Map<Int, Notice<C>> {
+  var notices = Map<Int, Notice<C>>()
   for key in 0..keys {
     if @combined(key) is some(wanted) {
       match @supplied.get(key) {
         none => notices[key] = :start(wanted)
-        some(before) => if before != wanted { notices[key] = :change(before, wanted) }
+        some(before) => if is_change(before, wanted) { notices[key] = :change(before, wanted) }
       }
 
-      @supplied[key] = wanted
+      if notices.has(key) { @supplied[key] = wanted }
       @unwanted_since.swap_remove(key)
     } else if @supplied.has(key) and now - @unwanted_since.get_or_insert(key, now) >= @linger {
       notices[key] = :stop
@@ -75,12 +79,15 @@ fn Model.report(edit self, now: MonotonicTime) -> Map<Int, Notice<List<Int>>> {
 }
 
 // Acts on a report as a supplier would, and objects to any notice that's out of turn.
-fn hear(edit running: Map<Int, List<Int>>, notices: Map<Int, Notice<List<Int>>>) {
+fn hear<C: Equal + Shown + Copy + Owned>(edit running: Map<Int, C>, notices: Map<Int, Notice<C>>) {
   var is_past_stops = false
   for key, notice in notices {
     match notice {
       :start(demand) => expect running.put(key, demand) is none
-      :change(before, after) => expect running.put(key, after) == before and after != before
+      :change(before, after) => {
+        expect printed(running.put(key, after)) == printed(some(before))
+        expect is_change(before, after)
+      }
       :stop => expect running.swap_remove(key) is not none and not is_past_stops
     }
 
@@ -88,42 +95,54 @@ fn hear(edit running: Map<Int, List<Int>>, notices: Map<Int, Notice<List<Int>>>)
   }
 }
 
-fn expect_same(registry: Registry<Int, Int, Int, List<Int>>, model: Model) {
-  expect registry.supplied == model.supplied
+fn expect_same_entries<T: Shown + Copy>(found: Map<Int, T>, expected: Map<Int, T>) {
+  expect found.size == expected.size
+  for key, value in expected { expect printed<T>(found.get(key)) == printed(some(value)) }
+}
+
+fn Model.expect_same(self, registry: Registry<Int, Int, D, C>) {
+  expect_same_entries(registry.supplied, @supplied)
   for key in 0..keys {
-    expect registry.combined(key) == model.combined(key)
-    expect registry.lingers_until(key)
-      == model.unwanted_since.get(key).map(time => time + model.linger)
+    expect printed(registry.combined(key)) == printed(@combined(key))
+    expect registry.holders_of(key)
+      == @demands.keys().filter(place => place.1 == key).map(place => place.0).sorted()
+    expect registry.lingers_until(key) == @unwanted_since.get(key).map(time => time + @linger)
   }
 
   for holder in 0..holders {
     var held = List<Int>()
     for key in 0..keys {
-      expect registry.demand(holder, key) == model.demands.get((holder, key))
-      if model.demands.has((holder, key)) { held.push(key) }
+      expect printed<D>(registry.demand(holder, key)) == printed<D>(@demands.get((holder, key)))
+      if @demands.has((holder, key)) { held.push(key) }
     }
 
     expect registry.keys_of(holder).sorted() == held
   }
 }
 
-fn compare(rule: Rule, linger: Duration, steps: [Step]) {
-  var registry = Registry<Int, Int, Int, List<Int>>.new(combine(_, rule), linger)
-  var model = Model { rule, linger }, running = Map<Int, List<Int>>()
+fn compare<D: Comparable + Shown + Copy + Owned, C: Comparable + Shown + Copy + Owned>(
+  offered: [D; choices],
+  take combine: fn([D]) -> C,
+  linger: Duration,
+  steps: [Step],
+) {
+  var registry = Registry<Int, Int, D, C>.new(combine, linger)
+  var model = Model<D, C> { combine, linger }, running = Map<Int, C>()
   var now = MonotonicTime.distant_past() + 24h
   for step in steps {
     match step {
-      :declare(holder, key, rate) => {
-        registry.declare(holder, key, rate)
-        model.demands[(holder, key)] = rate
+      :declare(holder, key, choice) => {
+        registry.declare(holder, key, offered[choice])
+        model.demands[(holder, key)] = offered[choice]
       }
       :withdraw(holder, key) => {
         registry.withdraw(holder, key)
         model.demands.swap_remove((holder, key))
       }
       :replace(holder, list) => {
-        registry.replace(holder, Map.of(list, ((key, rate)) => (Int(key), Int(rate))))
-        model.replace(holder, list)
+        demands = list.map(((key, choice)) => (Int(key), offered[choice]))
+        registry.replace(holder, Map.of_pairs(demands))
+        model.replace(holder, demands)
       }
       :withdraw_all(holder) => {
         registry.withdraw_all(holder)
@@ -133,38 +152,92 @@ fn compare(rule: Rule, linger: Duration, steps: [Step]) {
         now += Duration.from_seconds(tick)
         is_due = registry.next_report_at() is some(time) and time <= now
         notices = registry.report(now)
-        expect notices == model.report(now)
+        expect_same_entries(notices, model.report(now))
         expect is_due or notices.is_empty()
         expect registry.next_report_at()
           == model.unwanted_since.values().min().map(time => time + linger)
         hear(edit running, notices)
-        expect running == registry.supplied
+        expect_same_entries(running, registry.supplied)
       }
     }
 
-    expect_same(registry, model)
+    model.expect_same(registry)
   }
 }
 
+// `fastest` hides most changes of demand, and `in_order` shows them all, and their order too.
+type Rule = fastest | in_order
+
+fn combine_rates(rates: [Int], rule: Rule) -> List<Int> {
+  match rule {
+    :fastest => [rates.max() else panic("there's always a demand")]
+    :in_order => copy rates
+  }
+}
+
+fn compare_ints(rule: Rule, linger: Duration, steps: [Step]) {
+  compare([1, 2, 3, 4], combine_rates(_, rule), linger, steps)
+}
+
+// The period tells the two zeros apart, and can change while the total stays a NaN.
+fn period_and_total(rates: [F64]) -> (F64, F64) { (1.0 / rates[0], rates.sum()) }
+
+fn compare_floats(linger: Duration, steps: [Step]) {
+  compare([0.0, -0.0, 1.0, nan], period_and_total, linger, steps)
+}
+
+// The text shows the order of the last holder's fields, and the union may be equal in any order.
+fn last_and_union(demands: [Set<Text>]) -> (Text, Set<Text>) {
+  (demands[demands.size - 1].keys().join(","), Set.of(demands.flat_map(fields => fields.keys())))
+}
+
+fn compare_sets(linger: Duration, steps: [Step]) {
+  offered: [Set<Text>; choices] = [
+    Set.of(["a"]),
+    Set.of(["b"]),
+    Set.of(["a", "b"]),
+    Set.of(["b", "a"]),
+  ]
+  compare(offered, last_and_union, linger, steps)
+}
+
 test "the registry agrees with the model" (rule: Rule, linger: Seconds, steps: List<Step>) {
-  compare(rule, Duration.from_seconds(linger), steps)
+  compare_ints(rule, Duration.from_seconds(linger), steps)
+}
+
+test "it agrees on floats, with both zeros and a NaN" (linger: Seconds, steps: List<Step>) {
+  compare_floats(Duration.from_seconds(linger), steps)
+}
+
+test "it agrees on Sets that are equal, but in different orders" (
+  linger: Seconds,
+  steps: List<Step>,
+) {
+  compare_sets(Duration.from_seconds(linger), steps)
 }
 
 // Generated runs are short, so few of their keys live long enough to linger twice.
-test "it agrees over a long run in which keys are often unwanted" {
+fn long_run() -> List<Step> {
   var rng = random.new(7), steps = List<Step>()
   for _ in 0..3000 {
     holder = rng.below(holders)
     key = rng.below(keys)
-    rate = 1 + rng.below(3)
+    choice = rng.below(choices)
     steps.push(match rng.below(8) {
-      0 | 1 => :declare(holder, key, rate)
+      0 | 1 => :declare(holder, key, choice)
       2 => :withdraw(holder, key)
-      3 => :replace(holder, [(key, rate), (rng.below(keys), 1)])
+      3 => :replace(holder, [(key, choice), (rng.below(keys), 0)])
       4 => :withdraw_all(holder)
       else => :report(rng.below(5) - 1)
     })
   }
 
-  compare(each(Rule.all), each(0s, 1s, 4s), steps)
+  steps
 }
+
+test "it agrees over a long run in which keys are often unwanted" {
+  compare_ints(each(Rule.all), each(0s, 1s, 4s), long_run())
+}
+
+test "it agrees over a long run of floats" { compare_floats(each(0s, 4s), long_run()) }
+test "it agrees over a long run of Sets" { compare_sets(each(0s, 4s), long_run()) }
