@@ -71,7 +71,7 @@ pub fn Registry.new(take combine: fn([D]) -> C, linger: Linger = 0s) -> Registry
 
 // Sets a holder's demand on a key, in place of any that it had there.
 pub fn Registry.declare(edit self, holder: H, key: K, take demand: D) {
-  claim identical(@demand(holder, key), some(old demand))
+  claim is_exactly<D>(@demand(holder, key), some(old demand))
   claim @demands.differs_only_at(old @demands, holder, key)
   claim identical(@supplied, old @supplied) and identical(@lingering, old @lingering)
 
@@ -99,7 +99,7 @@ pub fn Registry.withdraw(edit self, holder: H, key: K) {
 
 // Makes `demands` the holder's whole list, and withdraws it from every other key.
 pub fn Registry.replace(edit self, holder: H, demands: Map<K, D>) {
-  claim every key: K { identical(@demand(holder, key), demands.get(key)) }
+  claim every key: K { is_exactly<D>(@demand(holder, key), demands.get(key)) }
   claim @demands.differs_only_for(old @demands, holder)
   claim identical(@supplied, old @supplied) and identical(@lingering, old @lingering)
 
@@ -116,7 +116,7 @@ pub fn Registry.replace(edit self, holder: H, demands: Map<K, D>) {
   for key, demand in demands {
     invariant @demands.differs_only_for(old @demands, holder)
     invariant every other: K {
-      _rest.has(other) or identical(@demand(holder, other), demands.get(other))
+      _rest.has(other) or is_exactly<D>(@demand(holder, other), demands.get(other))
     }
 
     @declare(holder, key, demand)
@@ -173,6 +173,13 @@ pub fn Registry.report(edit self, now: MonotonicTime) -> Map<K, Notice<C>> {
   // It's supplied at its combined demand.
   claim every key: K {
     if @combined(key) returns some(wanted) { is_same(@supplied.get(key), some(wanted)) }
+  }
+
+  // The supplier hears of it exactly when that isn't the demand that it had.
+  claim every key: K {
+    if @combined(key) returns some(wanted) {
+      result.has(key) != is_same((old @supplied).get(key), some(wanted))
+    }
   }
 
   // A caller who waits for next_report_at misses nothing.
@@ -243,6 +250,7 @@ pub fn Registry.report(edit self, now: MonotonicTime) -> Map<K, Notice<C>> {
           and leads_to(notices.get(other), kept.get(other), @supplied.get(other))
           and if @demands.combined(other, @combine) returns wanted {
             is_same(@supplied.get(other), wanted)
+              and notices.has(other) != is_same(kept.get(other), wanted)
           }
       } else {
         identical(notices.get(other), stops.get(other))
@@ -274,11 +282,21 @@ fn supply<K: Key + Copy + Owned, C: Comparable + Copy + Owned>(
   }
 }
 
+// Whether no function could tell two values apart. `identical` alone would ask too much, since it
+// also compares a Set's hash table. proved.stet shows that the two tests otherwise agree.
+pub spec fn is_exactly<T: Comparable>(a: T?, b: T?) -> Bool {
+  identical(a, b) or (a is some(x) and b is some(y) and x.is_identical(y))
+}
+
 // Like `==`, but also true of a NaN and itself.
-pub spec fn is_same<T: Equal + Exact>(a: T, b: T) -> Bool { a == b or identical(a, b) }
+pub spec fn is_same<T: Comparable>(a: T?, b: T?) -> Bool { a == b or is_exactly(a, b) }
 
 // Whether a notice, or the lack of one, is what takes a key's supply from `before` to `after`.
-pub spec fn leads_to<C: Equal + Copy + Owned>(notice: Notice<C>?, before: C?, after: C?) -> Bool {
+pub spec fn leads_to<C: Comparable + Copy + Owned>(
+  notice: Notice<C>?,
+  before: C?,
+  after: C?,
+) -> Bool {
   match notice {
     none => identical(after, before)
     some(:start(demand)) => before is none and identical(after, some(demand))

@@ -1,41 +1,45 @@
 // Rules that take several calls to state. This file is only here for its proofs, and the package's
 // users can't import it.
 
-import ./interest { Registry }
-
-pub type Rates = Registry<Int, Int, Int, Int>
+import ./interest { Comparable, Registry }
 
 // A key's combined demand is what comes of asking each of its holders, and combining the answers.
-pub fn combined_demand_is_fresh(registry: Rates, key: Int) -> Bool {
+pub fn combined_demand_is_fresh<D: Comparable + Copy + Owned, C: Comparable + Copy + Owned>(
+  registry: Registry<Int, Int, D, C>,
+  key: Int,
+) -> ProofOnly<Bool> {
   claim result
   claim every holder: Int {
     registry.holders_of(key).has(holder) == (registry.demand(holder, key) is not none)
   }
 
   holders = registry.holders_of(key)
-  var demands = List<Int>()
+  var demands = List<D>()
   for at, holder in holders {
-    invariant demands.size == at
-      and every i in 0..at { registry.demand(holders[i], key) == demands[i] }
+    invariant demands.size == at and every i in 0..at {
+      identical(registry.demand(holders[i], key), some(demands[i]))
+    }
 
-    demands.push(registry.demand(holder, key) else return false)
+    demands.push(registry.demand(holder, key) else return proof_only(false))
   }
 
-  registry.combined(key) == if demands.is_empty() { none } else { registry.combine(demands) }
+  found = registry.combined(key)
+  fresh = if demands.is_empty() { none } else { some(registry.combine(demands)) }
+  proof_only(identical(found, fresh))
 }
 
-pub type Step =
-  | declare(Int, Int, Int)
+pub type Step<D> =
+  | declare(Int, Int, D)
   | withdraw(Int, Int)
-  | replace(Int, Map<Int, Int>)
+  | replace(Int, Map<Int, D>)
   | withdraw_all(Int)
 
 // Whatever happens between two reports, if a key's demands end up as they were, then the second
 // report says of it just what it would have said anyway. That's nothing, or a stop that was due.
-pub fn passing_interest_produces_nothing(
-  edit registry: Rates,
+pub fn passing_interest_produces_nothing<D: Comparable + Copy + Owned, C: Comparable + Copy + Owned>(
+  edit registry: Registry<Int, Int, D, C>,
   first: MonotonicTime,
-  steps: [Step],
+  steps: [Step<D>],
   second: MonotonicTime,
   key: Int,
 ) -> ProofOnly<Bool> {
@@ -55,10 +59,10 @@ pub fn passing_interest_produces_nothing(
   was_wanted = before.combined(key)
   is_wanted = registry.combined(key)
   spec is_as_it_was = every holder: Int {
-    registry.demand(holder, key) == before.demand(holder, key)
+    identical(registry.demand(holder, key), before.demand(holder, key))
   }
 
-  prove if is_as_it_was { is_wanted == was_wanted } by {
+  prove if is_as_it_was { identical(is_wanted, was_wanted) } by {
     registry.demands.history_is_ignored(before.demands, key)
   }
 
@@ -74,13 +78,27 @@ pub fn passing_interest_produces_nothing(
   )
 }
 
-// This call has the package's claims checked for floats too, where a NaN isn't equal to itself.
-pub fn replace_and_report(
-  edit registry: Registry<Text, Text, F64, F64>,
-  holder: Text,
-  demands: Map<Text, F64>,
+// A demand whose `==` isn't sameness, in either field.
+pub data Watch { fields: Set<Text>, rate: F64 }
+
+// Generic code is proved for the types that it's called with, so this chooses those for the rules
+// above, and for all of the package's claims.
+pub fn choose_types(
+  edit ints: Registry<Int, Int, Int, Int>,
+  edit floats: Registry<Int, Int, F64, F64>,
+  edit watches: Registry<Int, Int, Watch, Watch>,
   now: MonotonicTime,
 ) {
-  registry.replace(holder, demands)
-  _ = registry.report(now)
+  call_rules(edit ints, now)
+  call_rules(edit floats, now)
+  call_rules(edit watches, now)
+}
+
+// Each rule is proved for all of its arguments, and not just for these.
+fn call_rules<D: Comparable + Copy + Owned, C: Comparable + Copy + Owned>(
+  edit registry: Registry<Int, Int, D, C>,
+  now: MonotonicTime,
+) {
+  _ = combined_demand_is_fresh(registry, 0)
+  _ = passing_interest_produces_nothing(edit registry, now, [], now, 0)
 }
