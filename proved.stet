@@ -102,3 +102,32 @@ fn call_rules<D: Comparable + Copy + Owned, C: Comparable + Copy + Owned>(
   _ = combined_demand_is_fresh(registry, 0)
   _ = passing_interest_produces_nothing(edit registry, now, [], now, 0)
 }
+
+// The registry and its claims both rely on `is_identical`, so the lemmas below check it against
+// the prover's own `identical`.
+fn is_identical<T: Comparable>(a: T, b: T) -> Bool { a.is_identical(b) }
+
+pub type Filter = everything | above(F64) | between(F32, F32)
+
+pub data Assortment {
+  count: Int,
+  name: Text,
+  period: Duration?,
+  rates: List<F64>,
+  band: [F64; 2],
+  filter: Filter,
+  shared: Frozen<(Int, F64)>,
+}
+
+pub proof fn every_part_is_compared(a: Assortment, b: Assortment) {
+  claim is_identical(a, b) == identical(a, b)
+}
+
+pub proof fn watches_are_compared_in_order(a: Watch, b: Watch) {
+  claim is_identical(a, b)
+    == (identical(a.fields.keys(), b.fields.keys()) and identical(a.rate, b.rate))
+}
+
+pub proof fn maps_are_compared_in_order(a: Map<Text, F64>, b: Map<Text, F64>) {
+  claim is_identical(a, b) == identical(a.entry_list(), b.entry_list())
+}
