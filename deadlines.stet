@@ -51,7 +51,7 @@ pub fn Deadlines.cancel(edit self, key: K) {
   claim every other: K { other == key or @get(other) == (old self).get(other) }
 
   deadline = @by_key.swap_remove(key) else return
-  edit keys = @by_time.get(deadline) else panic("every deadline is in both maps")
+  edit keys = @by_time.get(deadline) else never
   keys.swap_remove(key)
   if keys.is_empty() { _ = @by_time.remove(deadline) }
 }

@@ -1,6 +1,10 @@
 // Rules that take several calls to state. This file is only here for its proofs, and the package's
 // users can't import it.
 
+// This covers the whole package, so no lookup in its indexes can fail. In interest.stet, it would
+// make each importer's release prove the package again.
+must only panic explicitly
+
 import ./interest { Comparable, Registry }
 
 // A key's combined demand is what comes of asking each of its holders, and combining the answers.
