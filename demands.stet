@@ -9,6 +9,7 @@ pub type Demands<H: Key + Ordered + Copy + Owned, K: Key + Copy + Owned, D: Copy
   by_holder: Map<H, Set<K>>,
 }
   claim every _, holders in @by_key { holders.is_valid() and holders.entries().size > 0 }
+  claim every _, keys in @by_holder { keys.size > 0 }
   claim every holder: H, key: K {
     (@by_key.get(key) is some(holders) and holders.has(holder))
       == (@by_holder.get(holder) is some(keys) and keys.has(key))
@@ -98,6 +99,15 @@ pub spec fn Demands.differs_only_for(self, before: Demands<H, K, D>, holder: H) 
 pub spec fn Demands.listed(self, key: K) -> [D] {
   holders = @by_key.get(key) else return []
   holders.entries().map(entry => entry.value)
+}
+
+// A holder has an entry only while it has a demand. `is_held` says the same of a key.
+pub proof fn Demands.departed_holder_has_no_entry(self, holder: H) {
+  require every key: K { @get(holder, key) is none }
+
+  claim not @by_holder.has(holder)
+
+  if @by_holder.get(holder) is some(keys) { prove @get(holder, keys.key_at(0)) is not none }
 }
 
 // What's combined for a key depends only on who wants what, and not on how that came about.
