@@ -163,6 +163,8 @@ pub fn Registry.report(edit self, now: MonotonicTime) -> Map<K, Notice<C>> {
     leads_to(result.get(key), (old @supplied).get(key), @supplied.get(key))
   }
 
+  claim has_stops_first(result)
+
   // A held key is never stopped.
   claim every key: K {
     if @demands.is_held(key) {
@@ -244,6 +246,7 @@ pub fn Registry.report(edit self, now: MonotonicTime) -> Map<K, Notice<C>> {
   spec stops = notices
   spec kept = @supplied
   for key in touched {
+    invariant has_stops_first(notices)
     invariant every other: K {
       if touched.has(other) and not _rest.has(other) and @demands.is_held(other) {
         @supplied.has(other)
@@ -303,5 +306,15 @@ pub spec fn leads_to<C: Comparable + Copy + Owned>(
     some(:change(from, to)) =>
       identical(before, some(from)) and identical(after, some(to)) and not is_same(from, to)
     some(:stop) => before is not none and after is none
+  }
+}
+
+// Whether a loop over the notices meets every stop before any start or change.
+pub spec fn has_stops_first<K: Key + Copy, C: Copy>(notices: Map<K, Notice<C>>) -> Bool {
+  entries = notices.entry_list()
+  every later in 0..entries.size {
+    every earlier in 0..later {
+      if entries[later].value is :stop { entries[earlier].value is :stop }
+    }
   }
 }
