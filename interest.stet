@@ -187,6 +187,9 @@ pub fn Registry.report(edit self, now: MonotonicTime) -> Map<K, Notice<C>> {
   // A caller who waits for next_report_at misses nothing.
   claim result.is_empty() or ((old self).next_report_at() is some(due) and due <= now)
 
+  // Nor does its loop spin, since the next report is never due already.
+  claim if @next_report_at() is some(due) { due > now }
+
   // An unwanted key is stopped exactly when its time is up, and nothing else is said of it.
   claim every key: K {
     if not @demands.is_held(key) {
@@ -201,6 +204,7 @@ pub fn Registry.report(edit self, now: MonotonicTime) -> Map<K, Notice<C>> {
     }
   }
 
+  claim @touched.is_empty()
   claim identical(@demands, old @demands)
     and identical(@combine, old @combine)
     and @linger == old @linger

@@ -82,6 +82,19 @@ pub fn passing_interest_produces_nothing<D: Comparable + Copy + Owned, C: Compar
   )
 }
 
+// After a report, a caller who sleeps until next_report_at isn't woken for nothing.
+pub fn next_report_has_a_stop<D: Comparable + Copy + Owned, C: Comparable + Copy + Owned>(
+  edit registry: Registry<Int, Int, D, C>,
+  now: MonotonicTime,
+) -> ProofOnly<Bool> {
+  claim result
+
+  _ = registry.report(now)
+  due = registry.next_report_at() else return proof_only(true)
+  notices = registry.report(due)
+  proof_only(any key: Int { notices.get(key) is some(:stop) })
+}
+
 // A demand whose `==` isn't sameness, in either field.
 pub data Watch { fields: Set<Text>, rate: F64 }
 
@@ -105,6 +118,7 @@ fn call_rules<D: Comparable + Copy + Owned, C: Comparable + Copy + Owned>(
 ) {
   _ = combined_demand_is_fresh(registry, 0)
   _ = passing_interest_produces_nothing(edit registry, now, [], now, 0)
+  _ = next_report_has_a_stop(edit registry, now)
 }
 
 // The registry and its claims both rely on `is_identical`, so the lemmas below check it against
