@@ -52,6 +52,12 @@ pub type Registry<H: Key + Ordered + Copy + Owned, K: Key + Copy + Owned, D: Com
     }
   }
 
+  // Only a report changes what's supplied, or when it's to stop.
+  claim every pub method except [report] {
+    identical(@supplied, old @supplied) and identical(@lingering, old @lingering)
+  }
+  claim every pub method { identical(@combine, old @combine) and @linger == old @linger }
+
 // `combine` is given all the demands on one key, in order of holder. There's always at least one.
 pub fn Registry.new(take combine: fn([D]) -> C, linger: Linger = 0s) -> Registry<H, K, D, C> {
   claim result.supplied.is_empty()
@@ -73,7 +79,9 @@ pub fn Registry.new(take combine: fn([D]) -> C, linger: Linger = 0s) -> Registry
 pub fn Registry.declare(edit self, holder: H, key: K, take demand: D) {
   claim is_exactly<D>(@demand(holder, key), some(old demand))
   claim @demands.differs_only_at(old @demands, holder, key)
-  claim identical(@supplied, old @supplied) and identical(@lingering, old @lingering)
+  claim if (old self).demand(holder, key) is some(held) and held.is_identical(old demand) {
+    identical(self, old self)
+  }
 
   // An equal demand isn't enough, since `combine` may tell the two apart.
   if @demands.get(holder, key) is some(held) and held.is_identical(demand) { return }
@@ -85,7 +93,7 @@ pub fn Registry.declare(edit self, holder: H, key: K, take demand: D) {
 pub fn Registry.withdraw(edit self, holder: H, key: K) {
   claim @demand(holder, key) is none
   claim @demands.differs_only_at(old @demands, holder, key)
-  claim identical(@supplied, old @supplied) and identical(@lingering, old @lingering)
+  claim if (old self).demand(holder, key) is none { identical(self, old self) }
 
   if not @demands.remove(holder, key) { return }
 
@@ -101,7 +109,6 @@ pub fn Registry.withdraw(edit self, holder: H, key: K) {
 pub fn Registry.replace(edit self, holder: H, demands: Map<K, D>) {
   claim every key: K { is_exactly<D>(@demand(holder, key), demands.get(key)) }
   claim @demands.differs_only_for(old @demands, holder)
-  claim identical(@supplied, old @supplied) and identical(@lingering, old @lingering)
 
   held = @keys_of(holder)
   for at, key in held {
@@ -127,7 +134,6 @@ pub fn Registry.replace(edit self, holder: H, demands: Map<K, D>) {
 pub fn Registry.withdraw_all(edit self, holder: H) {
   claim every key: K { @demand(holder, key) is none }
   claim @demands.differs_only_for(old @demands, holder)
-  claim identical(@supplied, old @supplied) and identical(@lingering, old @lingering)
 
   @replace(holder, Map())
 }
@@ -206,8 +212,6 @@ pub fn Registry.report(edit self, now: MonotonicTime) -> Map<K, Notice<C>> {
 
   claim @touched.is_empty()
   claim identical(@demands, old @demands)
-    and identical(@combine, old @combine)
-    and @linger == old @linger
 
   // Lingers are canceled before any key is stopped, so that a key that's held again survives.
   touched = replace(edit @touched, Set())
