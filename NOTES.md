@@ -7,6 +7,13 @@
 - **May the combining function depend on the order of the demands?** The spec doesn't say. Here it
   may: it's always given them in order of holder. Otherwise a holder who left and came back could
   change the result. The price is that holders need a type with `<`, such as Int or Text.
+- **Is a combined demand that's `==` to the supplied one a change?** Here it isn't, so a supplier
+  doesn't hear that a union of fields came out in another order. It doesn't hear that 0.0 became
+  -0.0 either, and `supplied` keeps the value that it did hear.
+- **May a demand's type hide a float, a Set or a Map?** Rules 1 and 3 need to know whether two values
+  are the very same, which `==` can't say of those. Here the compiler refuses a type that hides its
+  parts and can't be a key, until it has a line for `Comparable` (README.md). Accepting it would
+  bring back an exception to rule 3, for a NaN.
 
 ## Rules that must always hold
 1. A key's combined demand is what I'd get by combining its current holders' demands afresh.
@@ -18,12 +25,13 @@
 6. An unwanted key lingers for the whole of its time, and the first report after that stops it.
 7. Nothing that one holder does alters another's demands, and replacing my list leaves me with
    exactly that list.
+8. A report's stops come first.
+9. If I report whenever `next_report_at()` says to, I miss nothing, and my loop doesn't spin.
+10. A holder that has gone leaves no entry behind, and nor does a key once it's stopped.
 
 ## Other rules
 - Declaring the very demand that a holder already has does nothing, and makes no report due. One
   that's only `==` to it, such as -0.0 for 0.0 or a Set in another order, takes its place.
-- A combined demand isn't a change if it's `==` to the supplied one, or is the very same value, as
-  one NaN is to another.
 - Time may go backward from one report to the next. Each lingering key keeps the deadline that it
   was given.
 - A key that was never started doesn't linger.

@@ -52,6 +52,24 @@ demo/main.stet is a longer example, with fields, rates and a key that lingers.
 gets all the demands on one key, never none, in ascending order of holder. So a holder's type needs
 `<`, as Int, Text and tuples have. For a variant, use its `name`.
 
+**Sameness.** Your function may tell apart demands that are `==`, such as 0.0 and -0.0, or a Set in
+two orders, since it always gets the very demands that were declared. The supplier hears of a change
+unless the combined demand is `==` to the one that it has, or is the very same, as two NaNs are.
+
+So demands and combined demands have to be `interest.Comparable`. Floats, any type that can be a
+Map's key, and the tuples, variants, `data` records, Lists, Sets and Maps of those already are. A
+record that keeps a float, a Set or a Map in a private field needs a line, which the compiler asks
+for:
+
+```stet
+type Watch { fields: Set<Text>, rate: F64 }
+Watch is interest.Comparable { may read }
+```
+
+If a part can't be read, such as a stored function, put it in a record that gives its own
+`is_identical`, as test/importer.sh does. That has to be true exactly when nothing could tell the two
+values apart.
+
 **Lingering.** The first report that finds a running key unwanted begins its linger, and the first
 report at or after `now + linger` stops it. Until then it keeps its last demand. If a report finds
 it held again, there's no stop or start, and only a change if the demand differs. To shut down,
@@ -63,25 +81,41 @@ demand that it involves. A million keys, each with its own holder, take about 45
 
 ## What's proved
 
-- A key's combined demand is your function's result for its current holders' demands.
-- After a report, every held key is supplied at its combined demand. A held key is never stopped.
+- A key's combined demand is exactly your function's result for its current holders' demands.
+- After a report, every held key is supplied at its combined demand, or at one that's `==` to it. It
+  gets a notice only if that wasn't so already. A held key is never stopped.
 - Only a key that isn't running is started, and only a running one is changed or stopped. Nothing
-  else alters which keys are running, so starts and stops alternate. A change is always to a
-  different demand.
-- If a key's demands are the same at two reports, then whatever happened between them, the second
-  says nothing of it, apart from a stop that was due anyway.
+  else alters which keys are running, so starts and stops alternate.
+- A report's stops come before its starts and changes.
+- If a key's demands are the very same at two reports, then whatever happened between them, the
+  second says nothing of it, apart from a stop that was due anyway.
 - An unwanted key is stopped by the first report at or after its deadline, and by no earlier one.
-- A report before `next_report_at()`, or while that's none, has nothing to say.
+- A report before `next_report_at()`, or while that's none, has nothing to say. Straight after a
+  report, that time is later than the report's, and a report then stops a key.
 - `declare`, `withdraw`, `replace` and `withdraw_all` leave the holder with just the demands that
-  they describe, and alter nobody else's.
+  they describe, and alter nobody else's. A `declare` of the demand that's already there, or a
+  `withdraw` of one that isn't, changes nothing at all.
+- The table of demands keeps no entry for a holder or a key that has none.
+- No lookup in the package's own indexes can fail. `stet add` still counts three as guards, since
+  your release doesn't repeat these proofs.
 
-The proofs are for registries of Ints, with any combining function that returns. All but the first
-and the fourth are also checked for the demo's types, and for floats, where a NaN counts as a
-different demand each time it's compared.
+**Where the proofs stop.** They cover any combining function that returns. Their holders and keys
+are Ints, and their demands are Ints, floats (with NaN and both zeros), and a record of a Set and a
+float, each combined into its own type. The claims about a single call are also proved for the
+demo's types, whose holders and keys are Text. Other types run the same code, but have no proof of
+their own.
+
+The test for sameness is proved exact for those three kinds of demand, for a Map of floats, and for
+a sample record with a List, an array, a tuple, an optional, a variant and a Frozen. Nothing checks
+an `is_identical` that you write yourself.
 
 ## What's only tested
 
-That stops come first, that `next_report_at()` is no earlier than it need be, that departed keys and
-holders leave no entries behind, and the costs above (test/scale.stet). tests/model.tests also
-compares every edit and report with a slow model. The package's lookups in its own indexes are
-checked at run time.
+- Sameness of Deques, BitSets, Urls, distinct and recursive types, and records with private fields
+  (sameness.tests).
+- That a program which imports the package can be released (test/importer.sh).
+- That a million keys or holders take seconds, and not hours (test/scale.stet). The figures above
+  were measured by hand.
+
+tests/model.tests also compares every edit and report with a slow model, for demands that are Ints,
+floats and Sets.
