@@ -257,15 +257,19 @@ pub fn Registry.report(edit self, now: MonotonicTime) -> Map<K, Notice<C>> {
     invariant has_stops_first(notices)
     invariant every other: K {
       if touched.has(other) and not _rest.has(other) and @demands.is_held(other) {
-        @supplied.has(other)
-          and leads_to(notices.get(other), kept.get(other), @supplied.get(other))
-          and if @demands.combined(other, @combine) returns wanted {
-            is_same(@supplied.get(other), wanted)
-              and notices.has(other) != is_same(kept.get(other), wanted)
-          }
+        @supplied.has(other) and leads_to(notices.get(other), kept.get(other), @supplied.get(other))
       } else {
         identical(notices.get(other), stops.get(other))
           and identical(@supplied.get(other), kept.get(other))
+      }
+    }
+
+    invariant every other: K {
+      if touched.has(other) and not _rest.has(other) {
+        if @demands.combined(other, @combine) returns some(wanted) {
+          is_same(@supplied.get(other), some(wanted))
+            and notices.has(other) != is_same(kept.get(other), some(wanted))
+        }
       }
     }
 
