@@ -1,6 +1,6 @@
 #!/bin/sh
 # A demand that's `==` to the holder's present one may still differ from it. The registry has to act
-# on it, or else not compile for that type. A package can't make such Urls, so this is a program.
+# on it, or else not compile for that type. A refusal can only be tested from outside.
 set -eu
 
 package=$PWD
@@ -18,6 +18,12 @@ expect() {
   cat > src/main.stet <<END
 import net
 import shared/interest { Registry }
+
+pub data Holding<T> { part: T }
+pub fn divided(reading: F64, by_rate: F64) -> F64 { reading / by_rate }
+
+pub type Cached { rate: Int, hits: Int }
+Cached is Equal { fn equals(self, other: Self) -> Bool { @rate == other.rate } }
 
 type Demand = $2
 
@@ -43,10 +49,26 @@ END
     outcome=refused
   fi
 
-  [ "$outcome" = "$1" ] || { echo "a demand of $2 was $outcome, and should be $1"; exit 1; }
+  [ "$outcome" = "$1" ] || { echo "a demand of $2 was $outcome, and should be $1"; status=1; }
 }
+
+status=0
+
+# These are all the ways in which the language lets equal values differ (`stet doc 2.9`).
+expect kept F64 0.0 -0.0 'demand.bits() == 0'
+expect kept F32 0.0 -0.0 'demand.bits() == 0'
+expect kept 'Set<Int>' 'Set.of([1, 2])' 'Set.of([2, 1])' 'demand.key_at(0) == 1'
+expect kept 'Map<Int, Int>' 'Map.of([1, 2], n => (n, n))' 'Map.of([2, 1], n => (n, n))' \
+  'demand.key_at(0) == 1'
+expect refused 'Holding<fn(F64) -> F64>' 'Holding { part: divided(_, 0.0) }' \
+  'Holding { part: divided(_, -0.0) }' 'demand.part(1.0) > 0.0'
+expect refused Cached 'Cached { rate: 1, hits: 0 }' 'Cached { rate: 1, hits: 1 }' 'demand.hits == 0'
 
 # A Url has marks that a package can't read, such as whether it came from outside.
 ours='"https://example.com/wind"'
 theirs="any_url($ours) else panic(\"it's valid\")"
 expect refused Url "$ours" "$theirs" 'net.destination(demand) is none'
+expect refused 'Holding<Url>' "Holding { part: $ours }" "Holding { part: $theirs }" \
+  'net.destination(demand.part) is none'
+
+exit $status
