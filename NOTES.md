@@ -10,10 +10,14 @@
 - **Is a combined demand that's `==` to the supplied one a change?** Here it isn't, so a supplier
   doesn't hear that a union of fields came out in another order. It doesn't hear that 0.0 became
   -0.0 either, and `supplied` keeps the value that it did hear.
-- **May a demand's type hide a float, a Set or a Map?** Rules 1 and 3 need to know whether two values
-  are the very same, which `==` can't say of those. Here the compiler refuses a type that hides its
-  parts and can't be a key, until it has a line for `Comparable` (README.md). Accepting it would
-  bring back an exception to rule 3, for a NaN.
+- **May a demand's type hide a float, a Set, a Map or a Url's marks?** Rules 1 and 3 need to know
+  whether two values are the very same, which `==` can't say of those. Here the compiler refuses a
+  type that hides its parts and can't be a key, such as a Url, until it has a line for `Comparable`
+  (README.md). Accepting it would bring back an exception to rule 3, for a NaN.
+- **Should declaring the same demand again be free?** Here it is, so `declare` trusts `is_identical`,
+  and a wrong one that's written by hand loses a demand. If `declare` always stored the demand, rule
+  1 would hold for any type. But each repeat would then make a report due and combine its key again,
+  so a loop that replaces its list on every pass would spin.
 
 ## Rules that must always hold
 1. A key's combined demand is what I'd get by combining its current holders' demands afresh.

@@ -66,9 +66,17 @@ type Watch { fields: Set<Text>, rate: F64 }
 Watch is interest.Comparable { may read }
 ```
 
-If a part can't be read, such as a stored function, put it in a record that gives its own
-`is_identical`, as test/importer.sh does. That has to be true exactly when nothing could tell the two
-values apart.
+A Url and a stored function have parts that the package can't read, so the compiler refuses them.
+Use plain data in their place, such as the Url's text or a variant. Or else put them in a record that
+gives its own `is_identical`, as test/importer.sh does. That has to be true exactly when nothing could
+tell the two values apart:
+
+- If it's true of two demands that differ, the second is silently lost. So is a change in a field that
+  your line says to `skip`.
+- If it's false of a combined demand and its copy, and `==` is too, passing interest is reported as a
+  change.
+- `==` isn't enough for a function that carries a float, a Set or a Map, as `scaled(_, 0.0)` does, or
+  for Urls that may have come from `any_url` or `net.any_plaintext`.
 
 **Lingering.** The first report that finds a running key unwanted begins its linger, and the first
 report at or after `now + linger` stops it. Until then it keeps its last demand. If a report finds
@@ -111,8 +119,9 @@ an `is_identical` that you write yourself.
 
 ## What's only tested
 
-- Sameness of Deques, BitSets, Urls, distinct and recursive types, and records with private fields
+- Sameness of Deques, BitSets, distinct and recursive types, and records with private fields
   (sameness.tests).
+- That the compiler refuses the types whose sameness can't be known (test/lookalikes.sh).
 - That a program which imports the package can be released (test/importer.sh).
 - That a million keys or holders take seconds, and not hours (test/scale.stet). The figures above
   were measured by hand.

@@ -10,7 +10,7 @@ pub trait Comparable: Equal reads {
   // True exactly when no function could tell the two values apart.
   is_identical(self, other: Self) -> Bool uses nothing
 
-  else "If it's your own record, write `T is interest.Comparable \{ may read }` below it."
+  else "If it's your own record, write `T is interest.Comparable \{ may read }` below it. Otherwise hold it in a record that gives its own `is_identical`."
 }
 
 F64 is Comparable {
@@ -19,10 +19,6 @@ F64 is Comparable {
 
 F32 is Comparable {
   fn is_identical(self, other: Self) -> Bool { @bits() == other.bits() }
-}
-
-Url is Comparable {
-  fn is_identical(self, other: Self) -> Bool { self == other }
 }
 
 BitSet is Comparable {
@@ -97,7 +93,8 @@ every variant of Comparable is Comparable {
 }
 
 // A type that can be a key holds no float, Set or Map, so its `==` is exact. Any other type that
-// hides its parts is refused, since a guess would lose a demand or invent a change.
+// hides its parts is refused, since a guess would lose a demand or invent a change. That includes a
+// Url, whose `==` ignores marks such as whether it came from outside.
 every other KeyLike is Comparable {
   fn is_identical(self, other: Self) -> Bool { self == other }
 }

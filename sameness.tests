@@ -66,5 +66,4 @@ test "a type whose == is exact needs no line, even if its fields are private" {
   expect_distinct([Text("wind"), Text("rain")])
   expect_distinct([Channel { number: 1 }, Channel { number: 2 }])
   expect_distinct([BitSet.of([1]), BitSet.of([1, 99])])
-  expect_distinct<Url>(["https://example.com/wind", "https://example.com/rain"])
 }

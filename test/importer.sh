@@ -17,7 +17,8 @@ import shared/interest { Registry }
 type Watch { fields: Set<Text>, rate: F64 }
 Watch is interest.Comparable { may read }
 
-// A stored function has no parts to read, so this record compares itself.
+// A stored function has no parts to read, so this record compares itself. `==` is exact for `scale`
+// only because the functions that it's given carry no floats, Sets or Maps.
 type Plan { watch: Watch, scale: fn(Int) -> Int }
 
 Plan is interest.Comparable {
