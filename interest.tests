@@ -1,3 +1,5 @@
+import sorted { SortedSet }
+
 // In these tests, a demand is a rate.
 fn fastest(rates: [Int]) -> Int { rates.max() else panic("there's always a demand") }
 fn listed(rates: [Int]) -> List<Int> { copy rates }
@@ -285,4 +287,19 @@ test "a combined demand that's equal to the supplied one isn't a change" {
   _ = registry.report(at(0s))
   registry.declare(0, "wind", Set.of(["b", "a"]))
   expect registry.report(at(1s)).is_empty()
+}
+
+fn all_fields(demands: [SortedSet<Text>]) -> SortedSet<Text> {
+  SortedSet.of(demands.flat_map(fields => fields.keys()))
+}
+
+test "a demand can be a SortedSet of fields" {
+  var registry = Registry<Int, Text, SortedSet<Text>, SortedSet<Text>>.new(all_fields)
+  registry.declare(0, "wind", SortedSet.of(["speed", "gust"]))
+  _ = registry.report(at(0s))
+  registry.declare(0, "wind", SortedSet.of(["gust", "speed"]))
+  expect registry.next_report_at() is none
+  registry.declare(1, "wind", SortedSet.of(["angle"]))
+  expect registry.report(at(1s))["wind"] is :change(_, fields)
+    and fields.keys() == ["angle", "gust", "speed"]
 }
