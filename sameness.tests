@@ -1,3 +1,5 @@
+import sorted { SortedMap, SortedSet }
+
 const nan = 0.0 / 0.0
 
 // Expects each value to be identical to itself, and to none of the others.
@@ -37,6 +39,54 @@ test "a Set's or a Map's order counts" {
   expect_distinct(lists.map(list => Set.of(list)))
   expect_distinct(lists.map(list => Map.of(list, key => (key, nan))))
   expect_float_is_seen(rate => Map.of_pairs([(1, 1.0), (2, rate)]))
+}
+
+fn sorted_map_of<V: Copy + Owned>(pairs: [(Int, V)]) -> SortedMap<Int, V> {
+  var map = SortedMap<Int, V>.new()
+  for (key, value) in pairs { _ = map.put(key, value) }
+  map
+}
+
+type Small = Int where 0 <= it <= 2
+
+test "each collection that has == is the same exactly when it lists the same items" (
+  ours: List<Small>,
+  theirs: List<Small>,
+) {
+  expect_same_as_listed(ours, theirs, items => items.list(), list => list.list())
+  expect_same_as_listed(ours, theirs, items => Set.of(items), set => set.keys())
+  expect_same_as_listed(ours, theirs, items => Map.of(items, n => (n, n)), map => map.into_list())
+  expect_same_as_listed(ours, theirs, items => deque_of(items.map(n => F64(n))), d => d.map(x => x))
+  expect_same_as_listed(ours, theirs, items => BitSet.of(items.map(n => Size(n))), s => s.list())
+  expect_same_as_listed(ours, theirs, items => SortedSet.of(items), set => set.keys())
+  expect_same_as_listed(
+    ours,
+    theirs,
+    items => sorted_map_of(items.map(n => (Int(n), items.count(other => other == n) % 2))),
+    map => (map.keys(), map.values()),
+  )
+}
+
+fn expect_same_as_listed<T: Comparable + Owned, L: Equal + Owned>(
+  ours: [Small],
+  theirs: [Small],
+  build: fn([Small]) -> T,
+  listed: fn(T) -> L,
+) {
+  a = build(ours)
+  b = build(theirs)
+  expect a.is_identical(b) == (listed(a) == listed(b))
+}
+
+test "a sorted collection's values count, and how it was built doesn't" {
+  expect_float_is_seen(rate => sorted_map_of([(1, 1.0), (2, rate)]))
+
+  // These fill several blocks, which are split at different keys.
+  rising = List.filled_by(2000, n => (n, nan))
+  expect sorted_map_of(rising).is_identical(sorted_map_of(rising.reversed()))
+  var grown = SortedSet.of(List.filled_by(4000, n => 3999 - n))
+  grown.retain(n => n < 2000)
+  expect grown.is_identical(SortedSet.of(rising.map(pair => pair.0)))
 }
 
 data Band { low: F64, high: F64 }
