@@ -57,9 +57,9 @@ two orders, since it always gets the very demands that were declared. The suppli
 unless the combined demand is `==` to the one that it has, or is the very same, as two NaNs are.
 
 So demands and combined demands have to be `interest.Comparable`. Floats, any type that can be a
-Map's key, and the tuples, variants, `data` records, Lists, Sets and Maps of those already are. A
-record that keeps a float, a Set or a Map in a private field needs a line, which the compiler asks
-for:
+Map's key, and the tuples, variants, `data` records, Lists, Sets and Maps of those already are, and
+so are SortedSets and SortedMaps. A record that keeps a float, a Set or a Map in a private field needs
+a line, which the compiler asks for:
 
 ```stet
 type Watch { fields: Set<Text>, rate: F64 }
@@ -119,8 +119,8 @@ an `is_identical` that you write yourself.
 
 ## What's only tested
 
-- Sameness of Deques, BitSets, distinct and recursive types, and records with private fields
-  (sameness.tests).
+- Sameness of Deques, BitSets, SortedSets, SortedMaps, distinct and recursive types, and records with
+  private fields (sameness.tests).
 - That the compiler refuses the types whose sameness can't be known (test/lookalikes.sh).
 - That a program which imports the package can be released (test/importer.sh).
 - That a million keys or holders take seconds, and not hours (test/scale.stet). The figures above

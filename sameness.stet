@@ -2,6 +2,7 @@
 // order of a Set or a Map, and says that a NaN differs from itself.
 
 import bitset { BitSet }
+import sorted { SortedMap, SortedSet }
 import type_parts { Array }
 
 // The member has no claim, since each importer's release would have to prove that for its own
@@ -54,6 +55,17 @@ Map<K: Key, V: Comparable> is Comparable {
     @size == other.size and every at in 0..@size {
       @key_at(at) == other.key_at(at) and @value_at(at).is_identical(other.value_at(at))
     }
+  }
+}
+
+SortedSet<K: Key + Ordered> is Comparable {
+  fn is_identical(self, other: Self) -> Bool { self == other }
+}
+
+SortedMap<K: Key + Ordered, V: Comparable> is Comparable {
+  fn is_identical(self, other: Self) -> Bool {
+    @size == other.size
+      and @iter().all((key, ours) => other.get(key) is some(theirs) and ours.is_identical(theirs))
   }
 }
 
