@@ -98,8 +98,9 @@ demand that it involves. A million keys, each with its own holder, take about 45
 - If a key's demands are the very same at two reports, then whatever happened between them, the
   second says nothing of it, apart from a stop that was due anyway.
 - An unwanted key is stopped by the first report at or after its deadline, and by no earlier one.
-- A report before `next_report_at()`, or while that's none, has nothing to say. Straight after a
-  report, that time is later than the report's, and a report then stops a key.
+- A report before `next_report_at()`, or while that's none, has nothing to say, and begins or ends no
+  linger. Straight after a report, that time is later than the report's, and a report then stops a
+  key.
 - `declare`, `withdraw`, `replace` and `withdraw_all` leave the holder with just the demands that
   they describe, and alter nobody else's. A `declare` of the demand that's already there, or a
   `withdraw` of one that isn't, changes nothing at all.

@@ -153,7 +153,7 @@ pub fn Registry.combined(self, key: K) -> C? { @demands.combined(key, @combine) 
 // who has come or gone since then doesn't show.
 pub fn Registry.lingers_until(self, key: K) -> MonotonicTime? { @lingering.get(key) }
 
-// Returns the earliest time at which a report may have something to say, or none if it can't until
+// Returns the earliest time at which a report may have something to do, or none if it can't until
 // a demand changes. If one has changed since the last report, that's the distant past.
 pub fn Registry.next_report_at(self) -> MonotonicTime? {
   if @touched.is_empty() { @lingering.earliest() } else { MonotonicTime.distant_past() }
@@ -190,8 +190,10 @@ pub fn Registry.report(edit self, now: MonotonicTime) -> Map<K, Notice<C>> {
     }
   }
 
-  // A caller who waits for next_report_at misses nothing.
-  claim result.is_empty() or ((old self).next_report_at() is some(due) and due <= now)
+  // A caller who waits for next_report_at misses nothing, not even the beginning of a linger.
+  spec was_due = old (@next_report_at() is some(due) and due <= now)
+  claim was_due or result.is_empty()
+  claim was_due or every key: K { @lingers_until(key) == (old self).lingers_until(key) }
 
   // Nor does its loop spin, since the next report is never due already.
   claim if @next_report_at() is some(due) { due > now }

@@ -151,9 +151,10 @@ fn compare<D: Comparable + Shown + Copy + Owned, C: Comparable + Shown + Copy + 
       :report(tick) => {
         now += Duration.from_seconds(tick)
         is_due = registry.next_report_at() is some(time) and time <= now
+        was_unwanted_since = copy model.unwanted_since
         notices = registry.report(now)
         expect_same_entries(notices, model.report(now))
-        expect is_due or notices.is_empty()
+        expect is_due or (notices.is_empty() and model.unwanted_since == was_unwanted_since)
         expect registry.next_report_at()
           == model.unwanted_since.values().min().map(time => time + linger)
         hear(edit running, notices)
