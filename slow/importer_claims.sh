@@ -1,5 +1,5 @@
 #!/bin/sh
-# Proves a program whose own claim rests on the package's. That proves the package again for the
+# Proves programs whose own claims rest on the package's. That proves the package again for each
 # program's types, and without proofs/found/, so a proof here that only just passes fails there.
 # It takes minutes, so the gate leaves it out. Run it from the project's top after changing a claim.
 set -eu
@@ -12,22 +12,37 @@ cd "$folder"
 stet new station tool empty
 cd station
 stet add "$package" shared/interest
-cat > src/main.stet <<'END'
+
+# Takes the types of a holder, a key, a demand and a combined demand, and an expression that
+# combines `demands`.
+prove_for() {
+  cat > src/main.stet <<END
 import shared/interest { Registry }
 
-pub fn watch_wind(edit registry: Registry<Text, Text, Int, Int>, now: MonotonicTime) {
-  claim registry.supplied.has("wind")
+pub data Sensor { station: Text, number: Int }
+pub data Watch { fields: Set<Text>, rate: F64 }
+pub type Sensors = Registry<$1, $2, $3, $4>
 
-  registry.declare("logger", "wind", 1)
-  _ = registry.report(now)
+fn combine(demands: [$3]) -> $4 { $5 }
+
+// This makes every kind of edit, and then reports.
+pub fn watch_only(edit sensors: Sensors, holder: $1, key: $2, demand: $3, now: MonotonicTime) {
+  claim sensors.supplied.has(key) and sensors.holders_of(key).has(holder)
+  claim if sensors.next_report_at() is some(due) { due > now }
+
+  sensors.withdraw_all(holder)
+  sensors.declare(holder, key, demand)
+  _ = sensors.report(now)
 }
 
-fn fastest(rates: [Int]) -> Int { rates.max() else panic("there's always a demand") }
-
-fn main() {
-  var registry = Registry<Text, Text, Int, Int>.new(fastest)
-  watch_wind(edit registry, Clock.monotonic())
-}
+fn main() { _ = Sensors.new(combine) }
 END
 
-stet prove --thorough
+  stet prove --thorough || { echo "not proved for $1, $2, $3 and $4"; status=1; }
+}
+
+status=0
+prove_for Text Text Int Int 'demands.max() else 0'
+prove_for Int Int F64 '(F64, Int)' '(demands.sum(), demands.size)'
+prove_for '(Int, Int)' Sensor Watch 'List<Watch>' 'copy demands'
+exit $status
