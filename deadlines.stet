@@ -32,6 +32,8 @@ pub fn Deadlines.earliest(self) -> MonotonicTime? {
     any key: K { @get(key) == first }
   }
 
+  // Without this step, an importer's search for that key runs out (slow/importer_claims.sh).
+  prove if @by_time.first() is some(entry) { @get(entry.value.key_at(0)) == entry.key }
   @by_time.first()?.key
 }
 
