@@ -35,6 +35,15 @@ pub fn watch_only(edit sensors: Sensors, holder: $1, key: $2, demand: $3, now: M
   _ = sensors.report(now)
 }
 
+pub fn hear(edit sensors: Sensors, now: MonotonicTime) -> Map<$2, interest.Notice<$4>> {
+  claim interest.has_stops_first(result)
+  claim every key: $2 {
+    interest.leads_to(result.get(key), (old sensors).supplied.get(key), sensors.supplied.get(key))
+  }
+
+  sensors.report(now)
+}
+
 fn main() { _ = Sensors.new(combine) }
 END
 
