@@ -33,6 +33,13 @@ fn tell_station(edit watches: Watches, now: MonotonicTime, event: Str) {
   }
 }
 
+// Skips ahead to each report that's due, until no key lingers.
+fn wait_for_stops(edit watches: Watches, began: MonotonicTime) {
+  while watches.next_report_at() is some(due) {
+    tell_station(edit watches, due, "After {due - began}, nobody has come back.")
+  }
+}
+
 fn main() {
   var watches = Watches.new(satisfy_all, linger: 30s)
 
@@ -50,8 +57,5 @@ fn main() {
 
   watches.replace("dashboard", Map.of_pairs([("air", watch(["humidity"], 10s))]))
   tell_station(edit watches, began + 2s, "The dashboard turns to another page, and rain lingers.")
-
-  while watches.next_report_at() is some(due) {
-    tell_station(edit watches, due, "After {due - began}, nobody has come back for rain.")
-  }
+  wait_for_stops(edit watches, began + 2s)
 }

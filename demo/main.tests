@@ -11,7 +11,18 @@ test "the station hears only the net changes" {
     "The dashboard turns to another page, and rain lingers.",
     "  change wind: speed every 60s",
     "  start air: humidity every 10s",
-    "After 32s, nobody has come back for rain.",
+    "After 30s, nobody has come back.",
     "  stop rain",
   ]
+}
+
+test "a key that was withdrawn just before the wait still lingers for its whole time" {
+  var watches = Watches.new(satisfy_all, linger: 30s), stdout = FakeStdout.new()
+  now = MonotonicTime.distant_past() + 1h
+  watches.declare("logger", "wind", watch(["speed"], 60s))
+  _ = watches.report(now)
+  watches.withdraw("logger", "wind")
+  with Console = edit stdout, Log = FakeLog.new() { wait_for_stops(edit watches, now) }
+  expect stdout.out.utf8_lossy().lines()
+    == ["After 0s, nobody has come back.", "After 30s, nobody has come back.", "  stop wind"]
 }
