@@ -4,6 +4,9 @@
 - **When does lingering begin?** The spec only says that the caller passes times in. Here it begins
   at the first report that finds the key unwanted, and not at the withdrawal. So only `report` takes
   a time, and a holder who comes and goes between two reports can't put off a stop.
+- **How should `next_report_at()` say "at once"?** Here it returns the distant past, so a caller who
+  passes that to `report` as the time loses the linger. README.md warns of it. A variant such as
+  `at_once | at(time) | idle` would rule the mistake out, but every importer would need an edit.
 - **May the combining function depend on the order of the demands?** The spec doesn't say. Here it
   may: it's always given them in order of holder. Otherwise a holder who left and came back could
   change the result. The price is that holders need a type with `<`, such as Int or Text.

@@ -83,6 +83,10 @@ report at or after `now + linger` stops it. Until then it keeps its last demand.
 it held again, there's no stop or start, and only a change if the demand differs. To shut down,
 withdraw every holder and call `report(MonotonicTime.distant_future())`.
 
+Give `report` the present time, and not what `next_report_at()` returned. That may be the distant
+past, and a linger that begins then is over at once. If your clock is simulated, move it on with
+`now = max(now, due)`, as the demo does.
+
 **Cost.** A report combines only the keys whose demands have changed, each from all of its demands,
 and never scans the table. With a million keys or holders, a call takes a few microseconds for each
 demand that it involves. A million keys, each with its own holder, take about 450 MB.

@@ -154,7 +154,8 @@ pub fn Registry.combined(self, key: K) -> C? { @demands.combined(key, @combine) 
 pub fn Registry.lingers_until(self, key: K) -> MonotonicTime? { @lingering.get(key) }
 
 // Returns the earliest time at which a report may have something to do, or none if it can't until
-// a demand changes. If one has changed since the last report, that's the distant past.
+// a demand changes. If one has changed since the last report, that's the distant past. So don't
+// pass this to `report` as the time, or a linger that begins then will be over at once.
 pub fn Registry.next_report_at(self) -> MonotonicTime? {
   if @touched.is_empty() { @lingering.earliest() } else { MonotonicTime.distant_past() }
 }

@@ -35,8 +35,11 @@ fn tell_station(edit watches: Watches, now: MonotonicTime, event: Str) {
 
 // Skips ahead to each report that's due, until no key lingers.
 fn wait_for_stops(edit watches: Watches, began: MonotonicTime) {
+  var now = began
   while watches.next_report_at() is some(due) {
-    tell_station(edit watches, due, "After {due - began}, nobody has come back.")
+    // A report that's due at once is due in the distant past, and a linger mustn't begin then.
+    now = max(now, due)
+    tell_station(edit watches, now, "After {now - began}, nobody has come back.")
   }
 }
 
