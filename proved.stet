@@ -146,6 +146,14 @@ pub proof fn watches_are_compared_in_order(a: Watch, b: Watch) {
     == (identical(a.fields.keys(), b.fields.keys()) and identical(a.rate, b.rate))
 }
 
+// `identical` also compares a Set's hash table, which no code can see. Apart from that, the rule on
+// passing interest asks no more of a demand that comes back than the registry's own test does.
+pub proof fn same_watches_are_identical(a: Watch, b: Watch) {
+  claim is_identical(a, b) == identical(a, b)
+
+  maps_go_by_entries()
+}
+
 pub proof fn maps_are_compared_in_order(a: Map<Text, F64>, b: Map<Text, F64>) {
   claim is_identical(a, b) == identical(a.entry_list(), b.entry_list())
 }
