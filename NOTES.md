@@ -12,7 +12,11 @@
   change the result. The price is that holders need a type with `<`, such as Int or Text.
 - **Is a combined demand that's `==` to the supplied one a change?** Here it isn't, so a supplier
   doesn't hear that a union of fields came out in another order. It doesn't hear that 0.0 became
-  -0.0 either, and `supplied` keeps the value that it did hear.
+  -0.0 either, and `supplied` keeps the value that it did hear. A combined demand that holds a NaN is
+  never `==`, so beside a NaN it does hear of both.
+- **What if the combining function can't combine a key's demands?** Here it has no way to fail, and
+  `declare` doesn't call it. If it panics, no key is reported until the bad demand is gone. Letting
+  it fail would need a fourth kind of notice, or a `declare` that can refuse.
 - **May a demand's type hide a float, a Set, a Map or a Url's marks?** Rules 1 and 3 need to know
   whether two values are the very same, which `==` can't say of those. Here the compiler refuses a
   type that hides its parts and can't be a key, such as a Url, until it has a line for `Comparable`

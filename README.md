@@ -50,7 +50,8 @@ demo/main.stet is a longer example, with fields, rates and a key that lingers.
 
 **Combining.** `combine` is a named function, which may carry arguments, as in `capped(_, 100)`. It
 gets all the demands on one key, never none, in ascending order of holder. So a holder's type needs
-`<`, as Int, Text and tuples have. For a variant, use its `name`.
+`<`, as Int, Text and tuples have. For a variant, use its `name`. Check a demand before you declare
+it: if `combine` panics on it, as a sum that overflows does, so will every report until it's gone.
 
 **Sameness.** Your function may tell apart demands that are `==`, such as 0.0 and -0.0, or a Set in
 two orders, since it always gets the very demands that were declared. The supplier hears of a change
@@ -127,7 +128,8 @@ an `is_identical` that you write yourself.
 - Sameness of Deques, BitSets, SortedSets, SortedMaps, distinct and recursive types, and records with
   private fields (sameness.tests).
 - That the compiler refuses the types whose sameness can't be known (test/lookalikes.sh).
-- That a program which imports the package can be released (test/importer.sh).
+- That a program which imports the package can be released (test/importer.sh), and can prove claims
+  of its own that rest on the package's (slow/importer_claims.sh, which is run by hand).
 - That a million keys or holders take seconds, and not hours (test/scale.stet). The figures above
   were measured by hand.
 
