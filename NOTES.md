@@ -12,8 +12,8 @@
   change the result. The price is that holders need a type with `<`, such as Int or Text.
 - **Is a combined demand that's `==` to the supplied one a change?** Here it isn't, so a supplier
   doesn't hear that a union of fields came out in another order. It doesn't hear that 0.0 became
-  -0.0 either, and `supplied` keeps the value that it did hear. A combined demand that holds a NaN is
-  never `==`, so beside a NaN it does hear of both.
+  -0.0 either, and `supplied` keeps the value that it did hear. A combined demand that holds a NaN
+  is never `==`, so beside a NaN it does hear of both.
 - **What if the combining function can't combine a key's demands?** Here it has no way to fail, and
   `declare` doesn't call it. If it panics, no key is reported until the bad demand is gone. Letting
   it fail would need a fourth kind of notice, or a `declare` that can refuse.
@@ -21,10 +21,10 @@
   whether two values are the very same, which `==` can't say of those. Here the compiler refuses a
   type that hides its parts and can't be a key, such as a Url, until it has a line for `Comparable`
   (README.md). Accepting it would bring back an exception to rule 3, for a NaN.
-- **Should declaring the same demand again be free?** Here it is, so `declare` trusts `is_identical`,
-  and a wrong one that's written by hand loses a demand. If `declare` always stored the demand, rule
-  1 would hold for any type. But each repeat would then make a report due and combine its key again,
-  so a loop that replaces its list on every pass would spin.
+- **Should declaring the same demand again be free?** Here it is, so `declare` trusts
+  `is_identical`, and a wrong one that's written by hand loses a demand. If `declare` always stored
+  the demand, rule 1 would hold for any type. But each repeat would then make a report due and
+  combine its key again, so a loop that replaces its list on every pass would spin.
 
 ## Rules that must always hold
 1. A key's combined demand is what I'd get by combining its current holders' demands afresh.

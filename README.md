@@ -59,8 +59,8 @@ unless the combined demand is `==` to the one that it has, or is the very same, 
 
 So demands and combined demands have to be `interest.Comparable`. Floats, any type that can be a
 Map's key, and the tuples, variants, `data` records, Lists, Sets and Maps of those already are, and
-so are SortedSets and SortedMaps. A record that keeps a float, a Set or a Map in a private field needs
-a line, which the compiler asks for:
+so are SortedSets and SortedMaps. A record that keeps a float, a Set or a Map in a private field
+needs a line, which the compiler asks for:
 
 ```stet
 type Watch { fields: Set<Text>, rate: F64 }
@@ -68,16 +68,16 @@ Watch is interest.Comparable { may read }
 ```
 
 A Url and a stored function have parts that the package can't read, so the compiler refuses them.
-Use plain data in their place, such as the Url's text or a variant. Or else put them in a record that
-gives its own `is_identical`, as test/importer.sh does. That has to be true exactly when nothing could
-tell the two values apart:
+Use plain data in their place, such as the Url's text or a variant. Or else put them in a record
+that gives its own `is_identical`, as test/importer.sh does. That has to be true exactly when
+nothing could tell the two values apart:
 
-- If it's true of two demands that differ, the second is silently lost. So is a change in a field that
-  your line says to `skip`.
-- If it's false of a combined demand and its copy, and `==` is too, passing interest is reported as a
-  change.
-- `==` isn't enough for a function that carries a float, a Set or a Map, as `scaled(_, 0.0)` does, or
-  for Urls that may have come from `any_url` or `net.any_plaintext`.
+- If it's true of two demands that differ, the second is silently lost. So is a change in a field
+  that your line says to `skip`.
+- If it's false of a combined demand and its copy, and `==` is too, passing interest is reported as
+  a change.
+- `==` isn't enough for a function that carries a float, a Set or a Map, as `scaled(_, 0.0)` does,
+  or for Urls that may have come from `any_url` or `net.any_plaintext`.
 
 **Lingering.** The first report that finds a running key unwanted begins its linger, and the first
 report at or after `now + linger` stops it. Until then it keeps its last demand. If a report finds
@@ -103,9 +103,9 @@ demand that it involves. A million keys, each with its own holder, take about 45
 - If a key's demands are the very same at two reports, then whatever happened between them, the
   second says nothing of it, apart from a stop that was due anyway.
 - An unwanted key is stopped by the first report at or after its deadline, and by no earlier one.
-- A report before `next_report_at()`, or while that's none, has nothing to say, and begins or ends no
-  linger. Straight after a report, that time is later than the report's, and a report then stops a
-  key.
+- A report before `next_report_at()`, or while that's none, has nothing to say, and begins or ends
+  no linger. Straight after a report, that time is later than the report's, and a report then stops
+  a key.
 - `declare`, `withdraw`, `replace` and `withdraw_all` leave the holder with just the demands that
   they describe, and alter nobody else's. A `declare` of the demand that's already there, or a
   `withdraw` of one that isn't, changes nothing at all.
@@ -125,8 +125,8 @@ an `is_identical` that you write yourself.
 
 ## What's only tested
 
-- Sameness of Deques, BitSets, SortedSets, SortedMaps, distinct and recursive types, and records with
-  private fields (sameness.tests).
+- Sameness of Deques, BitSets, SortedSets, SortedMaps, distinct and recursive types, and records
+  with private fields (sameness.tests).
 - That the compiler refuses the types whose sameness can't be known (test/lookalikes.sh).
 - That a program which imports the package can be released (test/importer.sh), and can prove claims
   of its own that rest on the package's (slow/importer_claims.sh, which is run by hand).
