@@ -36,25 +36,48 @@ fn is_change<C: Equal + Shown>(before: C, after: C) -> Bool {
 }
 
 type Model<D: Comparable + Shown + Copy + Owned, C: Comparable + Shown + Copy + Owned> {
+  offered: [D; choices],
   combine: fn([D]) -> C,
   linger: Duration,
-  demands: Map<(Int, Int), D> = Map(),
+  // No two choices are the very same demand, so these show which edits change something.
+  demands: Map<(Int, Int), Choice> = Map(),
+  edited_keys: Set<Int> = Set(),
   supplied: Map<Int, C> = Map(),
   unwanted_since: Map<Int, MonotonicTime> = Map(),
 }
 
+fn Model.demand(self, holder: Int, key: Int) -> D? { @offered[try @demands.get((holder, key))] }
+
 fn Model.combined(self, key: Int) -> C? {
   var demands = List<D>()
   for holder in 0..holders {
-    if @demands.get((holder, key)) is some(demand) { demands.push(demand) }
+    if @demand(holder, key) is some(demand) { demands.push(demand) }
   }
 
   if demands.is_empty() { none } else { @combine(demands) }
 }
 
-fn Model.replace(edit self, holder: Int, list: [(Int, D)]) {
-  @demands.retain((place, _) => place.0 != holder)
-  for (key, demand) in list { @demands[(holder, key)] = demand }
+fn Model.set(edit self, holder: Int, key: Int, wanted: Choice?) {
+  if @demands.get((holder, key)) != wanted { @edited_keys.add(key) }
+  match wanted {
+    some(choice) => @demands[(holder, key)] = choice
+    none => _ = @demands.swap_remove((holder, key))
+  }
+}
+
+fn Model.replace(edit self, holder: Int, list: [(Sensor, Choice)]) {
+  for key in 0..keys {
+    @set(holder, key, list.last_where(entry => entry.0 == key)?.1)
+  }
+}
+
+// An edit calls for a report at once, unless its key came and went without being started.
+fn Model.next_report_at(self) -> MonotonicTime? {
+  if @edited_keys.any(key => @combined(key) is not none or @supplied.has(key)) {
+    return MonotonicTime.distant_past()
+  }
+
+  @unwanted_since.values().min().map(time => time + @linger)
 }
 
 fn Model.report(edit self, now: MonotonicTime) -> Map<Int, Notice<C>> {
@@ -75,6 +98,7 @@ fn Model.report(edit self, now: MonotonicTime) -> Map<Int, Notice<C>> {
     }
   }
 
+  @edited_keys = Set()
   notices
 }
 
@@ -102,6 +126,7 @@ fn expect_same_entries<T: Shown + Copy>(found: Map<Int, T>, expected: Map<Int, T
 
 fn Model.expect_same(self, registry: Registry<Int, Int, D, C>) {
   expect_same_entries(registry.supplied, @supplied)
+  expect registry.next_report_at() == @next_report_at()
   for key in 0..keys {
     expect printed(registry.combined(key)) == printed(@combined(key))
     expect registry.holders_of(key)
@@ -112,7 +137,7 @@ fn Model.expect_same(self, registry: Registry<Int, Int, D, C>) {
   for holder in 0..holders {
     var held = List<Int>()
     for key in 0..keys {
-      expect printed<D>(registry.demand(holder, key)) == printed<D>(@demands.get((holder, key)))
+      expect printed<D>(registry.demand(holder, key)) == printed<D>(@demand(holder, key))
       if @demands.has((holder, key)) { held.push(key) }
     }
 
@@ -127,22 +152,22 @@ fn compare<D: Comparable + Shown + Copy + Owned, C: Comparable + Shown + Copy + 
   steps: [Step],
 ) {
   var registry = Registry<Int, Int, D, C>.new(combine, linger)
-  var model = Model<D, C> { combine, linger }, running = Map<Int, C>()
+  var model = Model<D, C> { offered, combine, linger }, running = Map<Int, C>()
   var now = MonotonicTime.distant_past() + 24h
   for step in steps {
     match step {
       :declare(holder, key, choice) => {
         registry.declare(holder, key, offered[choice])
-        model.demands[(holder, key)] = offered[choice]
+        model.set(holder, key, choice)
       }
       :withdraw(holder, key) => {
         registry.withdraw(holder, key)
-        model.demands.swap_remove((holder, key))
+        model.set(holder, key, none)
       }
       :replace(holder, list) => {
         demands = list.map(((key, choice)) => (Int(key), offered[choice]))
         registry.replace(holder, Map.of_pairs(demands))
-        model.replace(holder, demands)
+        model.replace(holder, list)
       }
       :withdraw_all(holder) => {
         registry.withdraw_all(holder)
@@ -155,8 +180,6 @@ fn compare<D: Comparable + Shown + Copy + Owned, C: Comparable + Shown + Copy + 
         notices = registry.report(now)
         expect_same_entries(notices, model.report(now))
         expect is_due or (notices.is_empty() and model.unwanted_since == was_unwanted_since)
-        expect registry.next_report_at()
-          == model.unwanted_since.values().min().map(time => time + linger)
         hear(edit running, notices)
         expect_same_entries(running, registry.supplied)
       }
