@@ -192,6 +192,25 @@ test "a report is due at once when a demand has changed" {
   expect registry.next_report_at() == MonotonicTime.distant_past()
 }
 
+test "a page that keeps coming back within the linger is started once" {
+  var registry = sensors(30s), heard = List<(Text, Notice<Int>)>()
+  for step in 0..300 {
+    now = at(step * 2s)
+    if step % 2 == 0 {
+      registry.declare("page", "wind", 10)
+    } else {
+      registry.withdraw("page", "wind")
+    }
+
+    while registry.next_report_at() is some(due) and due <= now {
+      heard.append(registry.report(due).into_list())
+    }
+  }
+
+  expect heard.size == 1
+  expect heard == [("wind", :start(10))]
+}
+
 test "each key keeps its own deadline if time goes backward" {
   var registry = lingering_wind()
   registry.declare("ann", "rain", 1)
