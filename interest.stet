@@ -157,6 +157,13 @@ pub fn Registry.lingers_until(self, key: K) -> MonotonicTime? { @lingering.get(k
 // a demand changes. If one has changed since the last report, that's the distant past. So don't
 // pass this to `report` as the time, or a linger that begins then will be over at once.
 pub fn Registry.next_report_at(self) -> MonotonicTime? {
+  // Any time that it names is the deadline of a key that's running, and that nobody wants.
+  claim if result is some(time) {
+    any key: K {
+      @lingers_until(key) == time and @supplied.has(key) and not @demands.is_held(key)
+    }
+  }
+
   if @touched.is_empty() { @lingering.earliest() } else { MonotonicTime.distant_past() }
 }
 
