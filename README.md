@@ -42,7 +42,7 @@ demo/main.stet is a longer example, with fields, rates and a key that lingers.
 | `replace(holder, demands)` | Makes a Map the holder's whole list. |
 | `withdraw_all(holder)` | Removes all of a holder's demands. |
 | `report(now)` | Returns at most one notice for each key, with stops first, and takes them as heard. |
-| `next_report_at()` | When to report next. It's the distant past if a demand has changed, else the earliest stop, else none. |
+| `next_report_at()` | When to report next: `:at_once` if a demand has changed, else `:at(time)` for the earliest stop, else `:idle`. |
 | `combined(key)` | The key's combined demand right now, or none if nobody holds it. |
 | `supplied` | A Map of the running keys, each with its last reported demand. Replay it to a supplier that reconnects. |
 | `lingers_until(key)` | When an unwanted key is due to stop, as of the last report. |
@@ -84,9 +84,23 @@ report at or after `now + linger` stops it. Until then it keeps its last demand.
 it held again, there's no stop or start, and only a change if the demand differs. To shut down,
 withdraw every holder and call `report(MonotonicTime.distant_future())`.
 
-Give `report` the present time, and not what `next_report_at()` returned. That may be the distant
-past, and a linger that begins then is over at once. If your clock is simulated, move it on with
-`now = max(now, due)`, as the demo does.
+**When to report.** This loop tells the supplier all that's due. Call it with the present time after
+your edits, and again when the time that it returns has come. If it returns none, nothing is due
+until a demand changes.
+
+```stet
+fn catch_up(edit registry: Registry<Text, Text, Int, Int>, now: MonotonicTime) -> MonotonicTime? {
+  loop {
+    match registry.next_report_at() {
+      :at_once => {}
+      :at(deadline) => if deadline > now { return deadline }
+      :idle => return none
+    }
+
+    for sensor, notice in registry.report(now) { Console.print("{sensor}: {notice}") }
+  }
+}
+```
 
 **Cost.** A report combines only the keys whose demands have changed, each from all of its demands,
 and never scans the table. With a million keys or holders, a call takes a few microseconds for each
@@ -103,9 +117,10 @@ demand that it involves. A million keys, each with its own holder, take about 45
 - If a key's demands are the very same at two reports, then whatever happened between them, the
   second says nothing of it, apart from a stop that was due anyway.
 - An unwanted key is stopped by the first report at or after its deadline, and by no earlier one.
-- A report before `next_report_at()`, or while that's none, has nothing to say, and begins or ends
-  no linger. Straight after a report, that time is later than the report's, and a report then stops
-  a key.
+- Any time that `next_report_at()` names is the deadline of a running key that nobody holds.
+- A report before that time, or while the answer is idle, has nothing to say, and begins or ends no
+  linger. Straight after a report, the answer is never at once. It's idle, or a time that's later
+  than the report's, and a report at that time stops a key.
 - `declare`, `withdraw`, `replace` and `withdraw_all` leave the holder with just the demands that
   they describe, and alter nobody else's. A `declare` of the demand that's already there, or a
   `withdraw` of one that isn't, changes nothing at all.

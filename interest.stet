@@ -18,6 +18,10 @@ pub type Linger = Duration where it >= 0s
 // What a supplier needs to hear about one key.
 pub type Notice<C> = start(C) | change(before: C, after: C) | stop
 
+// When the next report is due. `at` holds the earliest deadline of a lingering key, and `idle`
+// means that nothing is due until a demand changes.
+pub type NextReport = at_once | at(MonotonicTime) | idle
+
 // H names a holder, and K is a key. D is one holder's demand on a key, and C is what a key's
 // demands combine into.
 pub type Registry<H: Key + Ordered + Copy + Owned, K: Key + Copy + Owned, D: Comparable + Copy + Owned, C: Comparable + Copy + Owned> {
@@ -153,18 +157,18 @@ pub fn Registry.combined(self, key: K) -> C? { @demands.combined(key, @combine) 
 // who has come or gone since then doesn't show.
 pub fn Registry.lingers_until(self, key: K) -> MonotonicTime? { @lingering.get(key) }
 
-// Returns the earliest time at which a report may have something to do, or none if it can't until
-// a demand changes. If one has changed since the last report, that's the distant past. So don't
-// pass this to `report` as the time, or a linger that begins then will be over at once.
-pub fn Registry.next_report_at(self) -> MonotonicTime? {
+// Returns when a report may next have something to do. If a demand on a held or supplied key has
+// changed since the last report, that's at once, whatever the deadlines.
+pub fn Registry.next_report_at(self) -> NextReport {
   // Any time that it names is the deadline of a key that's running, and that nobody wants.
-  claim if result is some(time) {
+  claim if result is :at(time) {
     any key: K {
       @lingers_until(key) == time and @supplied.has(key) and not @demands.is_held(key)
     }
   }
 
-  if @touched.is_empty() { @lingering.earliest() } else { MonotonicTime.distant_past() }
+  if not @touched.is_empty() { return :at_once }
+  if @lingering.earliest() is some(deadline) { :at(deadline) } else { :idle }
 }
 
 // Returns what the supplier needs to hear, with at most one notice for each key, and takes it as
@@ -199,12 +203,12 @@ pub fn Registry.report(edit self, now: MonotonicTime) -> Map<K, Notice<C>> {
   }
 
   // A caller who waits for next_report_at misses nothing, not even the beginning of a linger.
-  spec was_due = old (@next_report_at() is some(due) and due <= now)
+  spec was_due = old is_due(@next_report_at(), now)
   claim was_due or result.is_empty()
   claim was_due or every key: K { @lingers_until(key) == (old self).lingers_until(key) }
 
   // Nor does its loop spin, since the next report is never due already.
-  claim if @next_report_at() is some(due) { due > now }
+  claim not is_due(@next_report_at(), now)
 
   // An unwanted key is stopped exactly when its time is up, and nothing else is said of it.
   claim every key: K {
@@ -304,6 +308,15 @@ fn supply<K: Key + Copy + Owned, C: Comparable + Copy + Owned>(
   match supplied.put(key, wanted) {
     some(before) => :change(before, wanted)
     none => :start(wanted)
+  }
+}
+
+// Whether a caller who follows `next` would report at `now`.
+pub spec fn is_due(next: NextReport, now: MonotonicTime) -> Bool {
+  match next {
+    :at_once => true
+    :at(deadline) => deadline <= now
+    :idle => false
   }
 }
 

@@ -149,18 +149,18 @@ fn lingering_wind(linger: Linger = 30s) -> Registry<Text, Text, Int, Int> {
 
 test "an unwanted key is stopped when its time is up, and no sooner" {
   var registry = lingering_wind()
-  expect registry.lingers_until("wind") == at(40s) and registry.next_report_at() == at(40s)
+  expect registry.lingers_until("wind") == at(40s) and registry.next_report_at() == :at(at(40s))
   expect registry.report(at(40s - 1us)).is_empty()
   expect registry.supplied.get("wind") == 5 and registry.combined("wind") is none
   expect registry.report(at(40s)).into_list() == [("wind", :stop)]
-  expect registry.lingers_until("wind") is none and registry.next_report_at() is none
+  expect registry.lingers_until("wind") is none and registry.next_report_at() is :idle
 }
 
 test "a lingering key that's wanted again isn't restarted, even if its time is up" {
   var registry = lingering_wind()
   registry.declare("bob", "wind", 5)
   expect registry.report(at(each(20s, 40s, 99s))).is_empty()
-  expect registry.next_report_at() is none and registry.report(at(1h)).is_empty()
+  expect registry.next_report_at() is :idle and registry.report(at(1h)).is_empty()
 }
 
 test "a lingering key that's wanted differently is changed" {
@@ -189,7 +189,7 @@ test "interest that comes and goes doesn't put off a stop" {
 test "a report is due at once when a demand has changed" {
   var registry = lingering_wind()
   registry.declare("ann", "rain", 1)
-  expect registry.next_report_at() == MonotonicTime.distant_past()
+  expect registry.next_report_at() is :at_once
 }
 
 test "a page that keeps coming back within the linger is started once" {
@@ -202,13 +202,15 @@ test "a page that keeps coming back within the linger is started once" {
       registry.withdraw("page", "wind")
     }
 
-    while registry.next_report_at() is some(due) and due <= now {
-      heard.append(registry.report(due).into_list())
+    next = registry.next_report_at()
+    if next is :at_once or (next is :at(deadline) and deadline <= now) {
+      heard.append(registry.report(now).into_list())
     }
   }
 
-  expect heard.size == 1
   expect heard == [("wind", :start(10))]
+  expect registry.next_report_at() == :at(at(628s))
+  expect registry.report(at(628s)).into_list() == [("wind", :stop)]
 }
 
 test "each key keeps its own deadline if time goes backward" {
@@ -216,7 +218,7 @@ test "each key keeps its own deadline if time goes backward" {
   registry.declare("ann", "rain", 1)
   _ = registry.report(at(2s))
   registry.withdraw("ann", "rain")
-  expect registry.report(at(1s)).is_empty() and registry.next_report_at() == at(31s)
+  expect registry.report(at(1s)).is_empty() and registry.next_report_at() == :at(at(31s))
   expect registry.report(at(31s)).into_list() == [("rain", :stop)]
   expect registry.report(at(40s)).into_list() == [("wind", :stop)]
 }
@@ -258,7 +260,7 @@ test "passing interest produces nothing when the combined demand is a NaN" {
   registry.declare(0, "wind", nan)
   expect registry.report(at(3s)).is_empty()
   registry.declare(0, "wind", nan)
-  expect registry.next_report_at() is none
+  expect registry.next_report_at() is :idle
 }
 
 fn total_and_count(rates: [F64]) -> (F64, Int) { (rates.sum(), rates.size) }
@@ -317,7 +319,7 @@ test "a demand can be a SortedSet of fields" {
   registry.declare(0, "wind", SortedSet.of(["speed", "gust"]))
   _ = registry.report(at(0s))
   registry.declare(0, "wind", SortedSet.of(["gust", "speed"]))
-  expect registry.next_report_at() is none
+  expect registry.next_report_at() is :idle
   registry.declare(1, "wind", SortedSet.of(["angle"]))
   expect registry.report(at(1s))["wind"] is :change(_, fields)
     and fields.keys() == ["angle", "gust", "speed"]

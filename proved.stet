@@ -90,7 +90,8 @@ pub fn next_report_has_a_stop<D: Comparable + Copy + Owned, C: Comparable + Copy
   claim result
 
   _ = registry.report(now)
-  due = registry.next_report_at() else return proof_only(true)
+  next = registry.next_report_at()
+  :at(due) = next else return proof_only(next is :idle)
   notices = registry.report(due)
   proof_only(any key: Int { notices.get(key) is some(:stop) })
 }

@@ -36,9 +36,13 @@ fn tell_station(edit watches: Watches, now: MonotonicTime, event: Str) {
 // Skips ahead to each report that's due, until no key lingers.
 fn wait_for_stops(edit watches: Watches, began: MonotonicTime) {
   var now = began
-  while watches.next_report_at() is some(due) {
-    // A report that's due at once is due in the distant past, and a linger mustn't begin then.
-    now = max(now, due)
+  loop {
+    match watches.next_report_at() {
+      :at_once => {}
+      :at(deadline) => now = max(now, deadline)
+      :idle => return
+    }
+
     tell_station(edit watches, now, "After {now - began}, nobody has come back.")
   }
 }

@@ -28,7 +28,7 @@ fn combine(demands: [$3]) -> $4 { $5 }
 // This makes every kind of edit, and then reports.
 pub fn watch_only(edit sensors: Sensors, holder: $1, key: $2, demand: $3, now: MonotonicTime) {
   claim sensors.supplied.has(key) and sensors.holders_of(key).has(holder)
-  claim if sensors.next_report_at() is some(due) { due > now }
+  claim not interest.is_due(sensors.next_report_at(), now)
 
   sensors.withdraw_all(holder)
   sensors.declare(holder, key, demand)

@@ -1,6 +1,6 @@
 // Compares the registry with a slow model, which looks at every key afresh in each report.
 
-import interest { Comparable, Notice, Registry }
+import interest { Comparable, NextReport, Notice, Registry }
 import random
 
 const holders = 3
@@ -72,12 +72,10 @@ fn Model.replace(edit self, holder: Int, list: [(Sensor, Choice)]) {
 }
 
 // An edit calls for a report at once, unless its key came and went without being started.
-fn Model.next_report_at(self) -> MonotonicTime? {
-  if @edited_keys.any(key => @combined(key) is not none or @supplied.has(key)) {
-    return MonotonicTime.distant_past()
-  }
+fn Model.next_report_at(self) -> NextReport {
+  if @edited_keys.any(key => @combined(key) is not none or @supplied.has(key)) { return :at_once }
 
-  @unwanted_since.values().min().map(time => time + @linger)
+  if @unwanted_since.values().min() is some(time) { :at(time + @linger) } else { :idle }
 }
 
 fn Model.report(edit self, now: MonotonicTime) -> Map<Int, Notice<C>> {
@@ -175,7 +173,8 @@ fn compare<D: Comparable + Shown + Copy + Owned, C: Comparable + Shown + Copy + 
       }
       :report(tick) => {
         now += Duration.from_seconds(tick)
-        is_due = registry.next_report_at() is some(time) and time <= now
+        next = registry.next_report_at()
+        is_due = next is :at_once or (next is :at(time) and time <= now)
         was_unwanted_since = copy model.unwanted_since
         notices = registry.report(now)
         expect_same_entries(notices, model.report(now))
