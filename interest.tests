@@ -192,6 +192,49 @@ test "a report is due at once when a demand has changed" {
   expect registry.next_report_at() is :at_once
 }
 
+test "the next report goes from idle to at once, and to a time once a key lingers" {
+  var registry = sensors(30s)
+  expect registry.next_report_at() is :idle
+  registry.declare("page", "wind", 10)
+  expect registry.next_report_at() is :at_once
+  expect registry.report(at(0s)).into_list() == [("wind", :start(10))]
+  expect registry.next_report_at() is :idle
+  registry.withdraw("page", "wind")
+  expect registry.next_report_at() is :at_once
+  expect registry.report(at(100s)).is_empty() and registry.next_report_at() == :at(at(130s))
+  expect registry.report(at(130s)).into_list() == [("wind", :stop)]
+  expect registry.next_report_at() is :idle
+}
+
+test "at once wins over a deadline, but not for edits that come to nothing" {
+  var registry = sensors(30s)
+  registry.declare("page", "wind", 10)
+  _ = registry.report(at(0s))
+  registry.withdraw("page", "wind")
+  _ = registry.report(at(100s))
+  registry.declare("logger", "rain", 1)
+  expect registry.next_report_at() is :at_once
+  expect registry.report(at(110s)).into_list() == [("rain", :start(1))]
+  expect registry.next_report_at() == :at(at(130s))
+
+  registry.declare("logger", "rain", 1)
+  registry.withdraw("logger", "snow")
+  registry.declare("tooltip", "air", 5)
+  registry.withdraw("tooltip", "air")
+  expect registry.next_report_at() == :at(at(130s))
+}
+
+test "a deadline in the distant future is a time, and not idle" {
+  var registry = sensors(30s)
+  end = MonotonicTime.distant_future()
+  registry.declare("page", "wind", 10)
+  _ = registry.report(at(0s))
+  registry.withdraw("page", "wind")
+  expect registry.report(end - 1s).is_empty() and registry.next_report_at() == :at(end)
+  expect registry.report(end).into_list() == [("wind", :stop)]
+  expect registry.next_report_at() is :idle
+}
+
 test "a page that keeps coming back within the linger is started once" {
   var registry = sensors(30s), heard = List<(Text, Notice<Int>)>()
   for step in 0..300 {
