@@ -143,6 +143,8 @@ an `is_identical` that you write yourself.
 - Sameness of Deques, BitSets, SortedSets, SortedMaps, distinct and recursive types, and records
   with private fields (sameness.tests).
 - That the compiler refuses the types whose sameness can't be known (test/lookalikes.sh).
+- That the loop above works as it stands, and that the compiler refuses to take the answer of
+  `next_report_at()` for a time or an optional time (test/next_report.sh).
 - That a program which imports the package can be released (test/importer.sh), and can prove claims
   of its own that rest on the package's (slow/importer_claims.sh, which is run by hand).
 - That a million keys or holders take seconds, and not hours (test/scale.stet). The figures above
