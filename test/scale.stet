@@ -40,15 +40,17 @@ fn many_holders_of_one_key(now: MonotonicTime) {
 
 // Each key gets a deadline of its own, and half of them are lingering at once.
 fn many_small_reports(began: MonotonicTime) {
-  var registry = Rates.new(fastest, linger: size / 2 * 1ms), stops = 0
+  var registry = Rates.new(fastest, linger: size / 2 * 1ms), stops = 0, waits = 0
   for key in 0..size { registry.declare(key, key, 1) }
   expect_count("starts", registry.report(began).size, size)
   for n in 0..size {
     registry.withdraw(scattered(n), scattered(n))
     stops += registry.report(began + n * 1ms).size
+    if registry.next_report_at() is :at(_) { waits += 1 }
   }
 
   expect_count("stops", stops, size / 2)
+  expect_count("waits for a deadline", waits, size)
 }
 
 fn timed<E>(name: Str, run: fn(MonotonicTime) fails E) fails E {
