@@ -151,4 +151,4 @@ an `is_identical` that you write yourself.
   were measured by hand.
 
 tests/model.tests also compares every edit and report with a slow model, for demands that are Ints,
-floats and Sets.
+floats and Sets. That includes exactly which edits make a report due at once, which is only tested.
