@@ -5,34 +5,47 @@ None.
 
 ## Rules that must always hold
 1. A key's combined demand is what I'd get by combining its current holders' demands afresh.
-2. After a report, the supplier has every key that somebody holds, at its combined demand.
-3. Interest that comes and goes between two reports produces nothing.
+2. After a report, the supplier has every key that somebody holds, at its combined demand. If I gave
+   a room, a held key may wait instead, and the supplier hears nothing of it.
+3. Interest that comes and goes between two reports produces nothing. It starts no key, ends no
+   linger and resets no wait.
 4. A key's starts and stops strictly alternate, beginning with a start, and it only changes while
    it's running.
-5. A key with a holder is never stopped.
-6. An unwanted key lingers for the whole of its time, and the first report after that stops it.
+5. A key with a holder is never stopped, however urgent a newcomer is.
+6. An unwanted key lingers for the whole of its time, and the first report after that stops it. If I
+   gave a room, a linger may end early for a key that needs its room, earliest deadline first.
 7. Nothing that one holder does alters another's demands, and replacing my list leaves me with
    exactly that list.
-8. A report's stops come first.
+8. A report's stops come first, early ones included.
 9. If I report whenever `next_report_at()` says to, I miss nothing, and my loop doesn't spin.
-10. A holder that has gone leaves no entry behind, and nor does a key once it's stopped.
+   Waiting alone never makes a report due.
+10. A holder that has gone leaves no entry behind, and nor does a key once it's stopped, or
+    dropped from the line.
 11. Any time that the registry names for my next report is the deadline of a key that's lingering.
+12. The supplier never runs more keys than its room, even partway through a report's notices.
+13. Room is never wasted. After a report, a key waits only if all the room is taken by held keys,
+    and no more lingers were cut short than its starts needed.
+14. Keys start in the line's order: the more urgent first, and among equals, the one that has waited
+    through more reports.
 
 ## Other rules
 - A report is due at once if, since the last one, an edit has changed a demand on a key that's now
-  held or running. That's so even if a later edit undid it, and whatever deadlines there are.
+  held, running or waiting. That's so even if a later edit undid it, and whatever deadlines there
+  are.
 - Declaring the very demand that a holder already has does nothing, and makes no report due. One
   that's only `==` to it, such as -0.0 for 0.0 or a Set in another order, takes its place. An
   `is_identical` that's written by hand is trusted, and is its author's responsibility.
 - When a combined demand is `==` to the supplied one, `supplied` keeps the value that was heard. One
   that holds a NaN is never `==`, so beside a NaN the supplier does hear that 0.0 became -0.0, or
   that a Set came out in another order.
-- The combining function has no way to fail, and `declare` doesn't call it. If it panics, so does
-  the report.
+- The combining and urgency functions have no way to fail, and `declare` doesn't call them. If one
+  panics, so does the report.
+- An urgency can be any Int, and the greater is the more urgent. Without a room, the urgency
+  function is never called.
 - Time may go backward from one report to the next. Each lingering key keeps the deadline that it
   was given.
 - A key that was never started doesn't linger.
 - A linger can't be negative, and one that would end after the distant future ends then. That's
   still a deadline, so `next_report_at()` names it and isn't idle.
 - Apart from stops coming first, a report's order isn't promised, but the same calls always give the
-  same order.
+  same order. The same goes for ties in the line, and between deadlines.
