@@ -5,6 +5,7 @@ pub module
 
 import ./deadlines { Deadlines }
 import ./demands { Demands }
+import ./line { Line }
 import ./sameness
 
 // Lets the registry tell whether two demands are the very same. Most types meet this by themselves.
@@ -15,6 +16,24 @@ pub trait Comparable = sameness.Comparable
 // How long a key stays supplied after a report finds that nobody wants it.
 pub type Linger = Duration where it >= 0s
 
+// The most keys that may run at once, lingering ones included.
+pub type Room = Int where it >= 1
+
+// Stands in for the room of a registry that wasn't given one.
+pub data Unlimited {}
+
+// A registry's type says whether it has a room, so that code which is handed one without a room
+// can rely on every held key's being supplied, and can prove it.
+pub trait Limit { most_keys(self) -> Room? uses nothing }
+
+pub Room is Limit {
+  fn most_keys(self) -> Room? { self }
+}
+
+pub Unlimited is Limit {
+  fn most_keys(self) -> Room? { none }
+}
+
 // What a supplier needs to hear about one key.
 pub type Notice<C> = start(C) | change(before: C, after: C) | stop
 
@@ -23,17 +42,20 @@ pub type Notice<C> = start(C) | change(before: C, after: C) | stop
 pub type NextReport = at_once | at(MonotonicTime) | idle
 
 // H names a holder, and K is a key. D is one holder's demand on a key, and C is what a key's
-// demands combine into.
-pub type Registry<H: Key + Ordered + Copy + Owned, K: Key + Copy + Owned, D: Comparable + Copy + Owned, C: Comparable + Copy + Owned> {
+// demands combine into. R is Room if the supplier's room is limited.
+pub type Registry<H: Key + Ordered + Copy + Owned, K: Key + Copy + Owned, D: Comparable + Copy + Owned, C: Comparable + Copy + Owned, R: Limit + Plain = Unlimited> {
   pub readonly combine: fn([D]) -> C,
   pub readonly linger: Linger,
+  pub readonly room: R,
   internal readonly demands: Demands<H, K, D>,
   // The keys that have been started and not stopped, each with the demand that was last reported.
   pub readonly supplied: Map<K, C>,
   // The supplied keys that had no holder at the last report, each with the time to stop it.
   lingering: Deadlines<K>,
-  // The held or supplied keys whose demands have changed since the last report. The next report
-  // needn't combine any others.
+  // The keys that were held at the last report, but found no room.
+  internal readonly line: Line<K>,
+  // The held, supplied or waiting keys whose demands have changed since the last report. The next
+  // report needn't combine any others, unless it starts them.
   touched: Set<K>,
 }
   claim every key: K {
@@ -63,7 +85,11 @@ pub type Registry<H: Key + Ordered + Copy + Owned, K: Key + Copy + Owned, D: Com
   claim every pub method { identical(@combine, old @combine) and @linger == old @linger }
 
 // `combine` is given all the demands on one key, in order of holder. There's always at least one.
-pub fn Registry.new(take combine: fn([D]) -> C, linger: Linger = 0s) -> Registry<H, K, D, C> {
+pub fn Registry.new(
+  take combine: fn([D]) -> C,
+  linger: Linger = 0s,
+  room: R = Unlimited {},
+) -> Registry<H, K, D, C, R> {
   claim result.supplied.is_empty()
     and result.linger == linger
     and identical(result.combine, old combine)
@@ -72,9 +98,11 @@ pub fn Registry.new(take combine: fn([D]) -> C, linger: Linger = 0s) -> Registry
   Registry {
     combine,
     linger,
+    room,
     demands: Demands.new(),
     supplied: Map(),
     lingering: Deadlines.new(),
+    line: Line.new(),
     touched: Set(),
   }
 }
@@ -102,7 +130,7 @@ pub fn Registry.withdraw(edit self, holder: H, key: K) {
   if not @demands.remove(holder, key) { return }
 
   // A key that came and went unreported is forgotten at once, so that such keys can't pile up.
-  if @demands.is_held(key) or @supplied.has(key) {
+  if @demands.is_held(key) or @supplied.has(key) or @line.has(key) {
     @touched.add(key)
   } else {
     @touched.swap_remove(key)
@@ -157,8 +185,17 @@ pub fn Registry.combined(self, key: K) -> C? { @demands.combined(key, @combine) 
 // who has come or gone since then doesn't show.
 pub fn Registry.lingers_until(self, key: K) -> MonotonicTime? { @lingering.get(key) }
 
-// Returns when a report may next have something to do. If a demand on a held or supplied key has
-// changed since the last report, that's at once, whatever the deadlines.
+// Returns whether the last report found a key held, and had no room for it.
+pub fn Registry.is_waiting(self, key: K) -> Bool { @line.has(key) }
+
+// Returns how many keys the last report left waiting.
+pub fn Registry.waiting_count(self) -> Int { @line.size() }
+
+// Returns the keys that the last report left waiting, with the next to start first.
+pub fn Registry.waiting(self) -> List<K> { @line.keys() }
+
+// Returns when a report may next have something to do. If a demand on a held, supplied or waiting
+// key has changed since the last report, that's at once, whatever the deadlines.
 pub fn Registry.next_report_at(self) -> NextReport {
   // Any time that it names is the deadline of a key that's running, and that nobody wants.
   claim if result is :at(time) {
@@ -241,7 +278,20 @@ pub fn Registry.report(edit self, now: MonotonicTime) -> Map<K, Notice<C>> {
         }
     }
 
-    if @demands.is_held(key) { @lingering.cancel(key) } else { @lingering.add(key, now + @linger) }
+    if @demands.is_held(key) {
+      @lingering.cancel(key)
+    } else if @line.has(key) {
+      @line.remove(key)
+    } else {
+      @lingering.add(key, now + @linger)
+    }
+  }
+
+  // With a room, a key only starts by way of the line, so that it can't pass those that wait.
+  if @room.most_keys() is not none {
+    for key in touched {
+      if @demands.is_held(key) and not @supplied.has(key) { @line.put(key, 0) }
+    }
   }
 
   var notices = Map<K, Notice<C>>()
@@ -287,7 +337,14 @@ pub fn Registry.report(edit self, now: MonotonicTime) -> Map<K, Notice<C>> {
       }
     }
 
+    if @line.has(key) { continue }
     wanted = @demands.combined(key, @combine) else continue
+    if supply(edit @supplied, key, wanted) is some(notice) { notices[key] = notice }
+  }
+
+  while @room.most_keys() is some(room) and @supplied.size < room {
+    key = @line.pop_first() else break
+    wanted = @demands.combined(key, @combine) else never
     if supply(edit @supplied, key, wanted) is some(notice) { notices[key] = notice }
   }
 

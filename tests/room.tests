@@ -1,0 +1,100 @@
+// Registries that keep within a supplier's room. Each key's first holder has the key's own name.
+
+import interest { Linger, Notice, Registry, Room }
+
+type Sensors = Registry<Text, Text, Int, Int, Room>
+
+fn fastest(rates: [Int]) -> Int { rates.max() else panic("there's always a demand") }
+
+fn at(elapsed: Duration) -> MonotonicTime { MonotonicTime.distant_past() + 1h + elapsed }
+
+fn heard(edit registry: Sensors, elapsed: Duration) -> List<(Text, Notice<Int>)> {
+  registry.report(at(elapsed)).into_list()
+}
+
+// Returns a registry whose room is just filled by `keys`, which are held and running at 1.
+fn full_of(keys: [Str], linger: Linger = 30s) -> Sensors {
+  var registry = Sensors.new(fastest, linger, room: keys.size)
+  for key in keys { registry.declare(key, key, 1) }
+  expect heard(edit registry, 0s).size == keys.size
+  registry
+}
+
+// Declares each key at its rate, with a report after each that says nothing.
+fn line_up(edit registry: Sensors, arrivals: [(Str, Int)]) {
+  for (key, rate) in arrivals {
+    registry.declare(key, key, rate)
+    expect heard(edit registry, 0s).is_empty()
+  }
+}
+
+test "a key waits until there's room, and then starts at its present demand" {
+  var registry = full_of(["a"], linger: 0s)
+  line_up(edit registry, [("b", 1), ("c", 1)])
+  registry.declare("other", "b", 7)
+  expect heard(edit registry, 1s).is_empty()
+  expect registry.combined("b") == 7 and registry.holders_of("b") == ["b", "other"]
+  expect not registry.supplied.has("b") and registry.waiting() == ["b", "c"]
+  registry.withdraw("a", "a")
+  expect heard(edit registry, 2s) == [("a", :stop), ("b", :start(7))]
+  expect registry.waiting() == ["c"]
+}
+
+test "a newcomer can't pass the line when room comes free" {
+  var registry = full_of(["a"], linger: 0s)
+  line_up(edit registry, [("b", 1)])
+  registry.declare("c", "c", 1)
+  registry.withdraw("a", "a")
+  expect heard(edit registry, 1s) == [("a", :stop), ("b", :start(1))]
+}
+
+test "a running key's changes are reported while others wait" {
+  var registry = full_of(["a"])
+  line_up(edit registry, [("b", 1)])
+  registry.declare("a", "a", 3)
+  expect heard(edit registry, 1s) == [("a", :change(1, 3))]
+}
+
+test "the answers about waiting are as of the last report" {
+  var registry = full_of(["a"])
+  line_up(edit registry, [("b", 1)])
+  registry.withdraw("b", "b")
+  registry.replace("page", Map.of_pairs([("c", 1), ("d", 1)]))
+  expect registry.is_waiting("b") and not registry.is_waiting("c") and not registry.is_waiting("a")
+  expect registry.waiting_count() == 1 and registry.waiting() == ["b"]
+  expect heard(edit registry, 1s).is_empty()
+  expect not registry.is_waiting("b") and registry.lingers_until("b") is none
+  expect registry.waiting_count() == 2 and registry.waiting().sorted() == ["c", "d"]
+}
+
+test "waiting makes no report due, but an edit of a waiting key does" {
+  var registry = full_of(["a"])
+  line_up(edit registry, [("b", 1)])
+  registry.declare("b", "b", 1)
+  expect registry.next_report_at() is :idle
+  match each(0..3) {
+    0 => registry.declare("b", "b", 2)
+    1 => registry.withdraw("b", "b")
+    else => registry.withdraw_all("b")
+  }
+
+  expect registry.next_report_at() is :at_once
+  expect heard(edit registry, 1s).is_empty() and registry.next_report_at() is :idle
+}
+
+test "a waiting key keeps its place unless a report finds it unheld" {
+  var registry = full_of(["a"])
+  line_up(edit registry, [("b", 1), ("c", 1)])
+  registry.withdraw("b", "b")
+  registry.declare("b", "b", 1)
+  expect heard(edit registry, 1s).is_empty() and registry.waiting() == ["b", "c"]
+  registry.withdraw("b", "b")
+  expect registry.next_report_at() is :at_once
+  expect heard(edit registry, 2s).is_empty() and registry.waiting() == ["c"]
+  registry.declare("b", "b", 1)
+  expect heard(edit registry, 3s).is_empty() and registry.waiting() == ["c", "b"]
+
+  for holder in ["a", "b", "c"] { registry.withdraw_all(holder) }
+  expect registry.report(MonotonicTime.distant_future()).into_list() == [("a", :stop)]
+  expect registry.waiting_count() == 0 and registry.next_report_at() is :idle
+}
