@@ -211,7 +211,8 @@ pub fn Registry.next_report_at(self) -> NextReport {
 // Returns what the supplier needs to hear, with at most one notice for each key, and takes it as
 // heard. Stops come first, so that a supplier with limited room frees it before it needs more.
 //
-// A key that this report is the first to find unwanted lingers until `now + linger`.
+// A key that this report is the first to find unwanted lingers until `now + linger`, unless a
+// held key needs its room before then.
 pub fn Registry.report(edit self, now: MonotonicTime) -> Map<K, Notice<C>> {
   // Starts and stops alternate, and the notices are all that changes what's supplied.
   claim every key: K {
@@ -296,7 +297,7 @@ pub fn Registry.report(edit self, now: MonotonicTime) -> Map<K, Notice<C>> {
 
   var notices = Map<K, Notice<C>>()
   spec planned = @lingering
-  while @lingering.pop_due(now) is some(key) {
+  loop {
     decreases @lingering.size()
     invariant every other: K {
       if notices.has(other) {
@@ -311,6 +312,9 @@ pub fn Registry.report(edit self, now: MonotonicTime) -> Map<K, Notice<C>> {
       }
     }
 
+    // While the line needs more room, the earliest deadline counts as due, however far off it is.
+    is_short = @room.most_keys() is some(room) and @line.size() > room - @supplied.size
+    key = @lingering.pop_due(if is_short { MonotonicTime.distant_future() } else { now }) else break
     @supplied.swap_remove(key)
     notices[key] = :stop
   }

@@ -98,3 +98,90 @@ test "a waiting key keeps its place unless a report finds it unheld" {
   expect registry.report(MonotonicTime.distant_future()).into_list() == [("a", :stop)]
   expect registry.waiting_count() == 0 and registry.next_report_at() is :idle
 }
+
+test "a linger that begins in this very report gives way to the first in line" {
+  var registry = full_of(["a", "b"])
+  registry.declare("c", "c", 1)
+  expect heard(edit registry, 1s).is_empty()
+  registry.declare("d", "d", 9)
+  expect heard(edit registry, 2s).is_empty()
+  expect registry.waiting() == ["c", "d"] and registry.next_report_at() is :idle
+  registry.withdraw("a", "a")
+  expect heard(edit registry, 3s) == [("a", :stop), ("c", :start(1))]
+  expect registry.waiting() == ["d"]
+}
+
+// Returns a full registry in which "a" lingers until 40s, "b" lingers until 50s, and "c" is held.
+fn two_lingering() -> Sensors {
+  var registry = full_of(["a", "b", "c"])
+  registry.withdraw("a", "a")
+  expect heard(edit registry, 10s).is_empty()
+  registry.withdraw("b", "b")
+  expect heard(edit registry, 20s).is_empty()
+  registry
+}
+
+test "only the earliest linger gives way to one key, whether or not its time is up" {
+  var registry = two_lingering()
+  registry.declare("d", "d", 1)
+  expect heard(edit registry, each(25s, 40s)) == [("a", :stop), ("d", :start(1))]
+  expect registry.lingers_until("b") == at(50s) and registry.next_report_at() == :at(at(50s))
+}
+
+test "a lingering key that's held again doesn't give way" {
+  var registry = two_lingering()
+  registry.declare("d", "d", 1)
+  registry.declare("a", "a", 1)
+  expect heard(edit registry, 25s) == [("b", :stop), ("d", :start(1))]
+}
+
+test "interest that comes and goes cuts no linger short" {
+  var registry = two_lingering()
+  registry.declare("d", "d", 1)
+  registry.withdraw("d", "d")
+  expect heard(edit registry, 25s).is_empty() and registry.next_report_at() == :at(at(40s))
+}
+
+test "it's the earliest deadline that gives way, and not the oldest linger" {
+  var registry = full_of(["a", "b"])
+  registry.withdraw("a", "a")
+  expect heard(edit registry, 10s).is_empty()
+  registry.withdraw("b", "b")
+  registry.declare("c", "c", 1)
+  expect heard(edit registry, 5s) == [("b", :stop), ("c", :start(1))]
+}
+
+test "a linger that would never end still gives way" {
+  var registry = full_of(["a"], linger: Duration.from_seconds(Int.max_value()))
+  registry.withdraw("a", "a")
+  expect heard(edit registry, 1s).is_empty()
+  registry.declare("b", "b", 1)
+  expect heard(edit registry, 2s) == [("a", :stop), ("b", :start(1))]
+}
+
+test "an early stop comes before a change that was made earlier" {
+  var registry = two_lingering()
+  registry.declare("c", "c", 2)
+  registry.declare("d", "d", 1)
+  expect heard(edit registry, 25s) == [("a", :stop), ("c", :change(1, 2)), ("d", :start(1))]
+}
+
+test "a scrolling list stays within its room, and no row waits" {
+  var registry = Registry<Text, Int, Int, Int, Room>.new(fastest, linger: 30s, room: 100)
+  var starts = 0, stops = 0
+  for second in 0..120 {
+    var rows = Map<Int, Int>()
+    for row in 10 * second..10 * second + 50 { rows[row] = 1 }
+    registry.replace("list", rows)
+    for _, notice in registry.report(at(second * 1s)) {
+      if notice is :start(_) { starts += 1 }
+      if notice is :stop { stops += 1 }
+      expect starts - stops <= 100
+    }
+
+    expect registry.waiting_count() == 0
+  }
+
+  expect starts == 1240 and stops == 1140
+  expect registry.supplied.keys().sorted() == List.filled_by(100, n => 1140 + n)
+}
