@@ -47,6 +47,7 @@ pub type Registry<H: Key + Ordered + Copy + Owned, K: Key + Copy + Owned, D: Com
   pub readonly combine: fn([D]) -> C,
   pub readonly linger: Linger,
   pub readonly room: R,
+  pub readonly urgency: fn(C) -> Int,
   internal readonly demands: Demands<H, K, D>,
   // The keys that have been started and not stopped, each with the demand that was last reported.
   pub readonly supplied: Map<K, C>,
@@ -85,10 +86,12 @@ pub type Registry<H: Key + Ordered + Copy + Owned, K: Key + Copy + Owned, D: Com
   claim every pub method { identical(@combine, old @combine) and @linger == old @linger }
 
 // `combine` is given all the demands on one key, in order of holder. There's always at least one.
+// `urgency` is given a key's combined demand, and the key with the greater answer gets room first.
 pub fn Registry.new(
   take combine: fn([D]) -> C,
   linger: Linger = 0s,
   room: R = Unlimited {},
+  take urgency: fn(C) -> Int = equally_urgent,
 ) -> Registry<H, K, D, C, R> {
   claim result.supplied.is_empty()
     and result.linger == linger
@@ -99,6 +102,7 @@ pub fn Registry.new(
     combine,
     linger,
     room,
+    urgency,
     demands: Demands.new(),
     supplied: Map(),
     lingering: Deadlines.new(),
@@ -106,6 +110,8 @@ pub fn Registry.new(
     touched: Set(),
   }
 }
+
+fn equally_urgent<C>(_demand: C) -> Int { 0 }
 
 // Sets a holder's demand on a key, in place of any that it had there.
 pub fn Registry.declare(edit self, holder: H, key: K, take demand: D) {
@@ -291,7 +297,9 @@ pub fn Registry.report(edit self, now: MonotonicTime) -> Map<K, Notice<C>> {
   // With a room, a key only starts by way of the line, so that it can't pass those that wait.
   if @room.most_keys() is not none {
     for key in touched {
-      if @demands.is_held(key) and not @supplied.has(key) { @line.put(key, 0) }
+      if not @supplied.has(key) and @demands.combined(key, @combine) is some(wanted) {
+        @line.put(key, @urgency(wanted))
+      }
     }
   }
 

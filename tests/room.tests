@@ -6,6 +6,8 @@ type Sensors = Registry<Text, Text, Int, Int, Room>
 
 fn fastest(rates: [Int]) -> Int { rates.max() else panic("there's always a demand") }
 
+fn the_rate(rate: Int) -> Int { rate }
+
 fn at(elapsed: Duration) -> MonotonicTime { MonotonicTime.distant_past() + 1h + elapsed }
 
 fn heard(edit registry: Sensors, elapsed: Duration) -> List<(Text, Notice<Int>)> {
@@ -184,4 +186,41 @@ test "a scrolling list stays within its room, and no row waits" {
 
   expect starts == 1240 and stops == 1140
   expect registry.supplied.keys().sorted() == List.filled_by(100, n => 1140 + n)
+}
+
+// Returns a registry with room for one key, in which "a" is held and running, and faster keys are
+// more urgent.
+fn urgent_by_rate() -> Sensors {
+  var registry = Sensors.new(fastest, linger: 30s, room: 1, urgency: the_rate)
+  registry.declare("a", "a", 1)
+  expect heard(edit registry, 0s) == [("a", :start(1))]
+  registry
+}
+
+test "the more urgent key goes first, then the longer wait, and a held key never gives way" {
+  var registry = urgent_by_rate()
+  line_up(edit registry, [("b", 5), ("c", 5), ("d", 9)])
+  expect registry.waiting() == ["d", "b", "c"]
+  registry.declare("second", "c", 9)
+  expect heard(edit registry, 1s).is_empty() and registry.waiting() == ["c", "d", "b"]
+  registry.withdraw("a", "a")
+  expect heard(edit registry, 2s) == [("a", :stop), ("c", :start(9))]
+}
+
+test "urgency is judged at the report that has room to give" {
+  var registry = urgent_by_rate()
+  line_up(edit registry, [("b", 9), ("c", 5)])
+  registry.withdraw("a", "a")
+  registry.declare("b", "b", 1)
+  registry.declare("d", "d", 6)
+  expect heard(edit registry, 1s) == [("a", :stop), ("d", :start(6))]
+  expect registry.waiting() == ["c", "b"]
+}
+
+test "with an urgency function and no room, nothing waits" {
+  var registry = Registry<Int, Int, Int, Int>.new(fastest, linger: 30s, urgency: the_rate)
+  for key in 0..1000 { registry.declare(key, key, key % 7) }
+  expect registry.report(at(0s)).into_list()
+    == List.filled_by(1000, key => (key, Notice.start(key % 7)))
+  expect registry.waiting_count() == 0 and registry.waiting().is_empty()
 }
