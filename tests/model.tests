@@ -1,6 +1,6 @@
 // Compares the registry with a slow model, which looks at every key afresh in each report.
 
-import interest { Comparable, NextReport, Notice, Registry }
+import interest { Comparable, Limit, NextReport, Notice, Registry, Room, Unlimited }
 import random
 
 const holders = 3
@@ -11,6 +11,7 @@ const nan = 0.0 / 0.0
 type Holder = Int where 0 <= it < holders
 type Sensor = Int where 0 <= it < keys
 type Seconds = Int where 0 <= it <= 4
+type SmallRoom = Int where 1 <= it <= keys
 
 // Picks one of the demands that a test offers.
 type Choice = Int where 0 <= it < choices
@@ -39,11 +40,15 @@ type Model<D: Comparable + Shown + Copy + Owned, C: Comparable + Shown + Copy + 
   offered: [D; choices],
   combine: fn([D]) -> C,
   linger: Duration,
+  room: Int,
+  urgency: fn(C) -> Int,
   // No two choices are the very same demand, so these show which edits change something.
   demands: Map<(Int, Int), Choice> = Map(),
   edited_keys: Set<Int> = Set(),
   supplied: Map<Int, C> = Map(),
   unwanted_since: Map<Int, MonotonicTime> = Map(),
+  line: List<Int> = [],
+  reports_waited: Map<Int, Int> = Map(),
 }
 
 fn Model.demand(self, holder: Int, key: Int) -> D? { @offered[try @demands.get((holder, key))] }
@@ -71,19 +76,23 @@ fn Model.replace(edit self, holder: Int, list: [(Sensor, Choice)]) {
   }
 }
 
-// An edit calls for a report at once, unless its key came and went without being started.
+// An edit calls for a report at once, unless its key came and went between two reports.
 fn Model.next_report_at(self) -> NextReport {
-  if @edited_keys.any(key => @combined(key) is not none or @supplied.has(key)) { return :at_once }
+  for key in @edited_keys {
+    if @combined(key) is not none or @supplied.has(key) or @line.has(key) { return :at_once }
+  }
 
   if @unwanted_since.values().min() is some(time) { :at(time + @linger) } else { :idle }
 }
 
-fn Model.report(edit self, now: MonotonicTime) -> Map<Int, Notice<C>> {
-  var notices = Map<Int, Notice<C>>()
+// Some ties aren't promised, so the model settles those in favor of a key that `chosen` lists
+// first.
+fn Model.report(edit self, now: MonotonicTime, chosen: [Int]) -> Map<Int, Notice<C>> {
+  var notices = Map<Int, Notice<C>>(), line = List<(Int, C)>()
   for key in 0..keys {
     if @combined(key) is some(wanted) {
       match @supplied.get(key) {
-        none => notices[key] = :start(wanted)
+        none => line.push((key, wanted))
         some(before) => if is_change(before, wanted) { notices[key] = :change(before, wanted) }
       }
 
@@ -91,17 +100,51 @@ fn Model.report(edit self, now: MonotonicTime) -> Map<Int, Notice<C>> {
       @unwanted_since.swap_remove(key)
     } else if @supplied.has(key) and now - @unwanted_since.get_or_insert(key, now) >= @linger {
       notices[key] = :stop
-      @supplied.swap_remove(key)
-      @unwanted_since.swap_remove(key)
+      @stop(key)
     }
   }
 
+  line.sort_by(((key, wanted)) => {
+    (-@urgency(wanted), -(@reports_waited.get(key) else 0), chosen.find(key) else keys)
+  })
+
+  @line = []
+  for (key, wanted) in line {
+    if @supplied.size == @room and @first_to_give_way(chosen) is some(other) {
+      notices[other] = :stop
+      @stop(other)
+    }
+
+    if @supplied.size < @room {
+      notices[key] = :start(wanted)
+      @supplied[key] = wanted
+    } else {
+      @line.push(key)
+    }
+  }
+
+  @reports_waited = Map.of(@line, key => (key, (@reports_waited.get(key) else 0) + 1))
   @edited_keys = Set()
   notices
 }
 
-// Acts on a report as a supplier would, and objects to any notice that's out of turn.
-fn hear<C: Equal + Shown + Copy + Owned>(edit running: Map<Int, C>, notices: Map<Int, Notice<C>>) {
+fn Model.first_to_give_way(self, chosen: [Int]) -> Int? {
+  lingering = @unwanted_since.keys()
+  try lingering.min_by(key => (@unwanted_since[key], chosen.find(key) else keys))
+}
+
+fn Model.stop(edit self, key: Int) {
+  @supplied.swap_remove(key)
+  @unwanted_since.swap_remove(key)
+}
+
+// Acts on a report as a supplier would, and objects to any notice that's out of turn, or that it
+// has no room for.
+fn hear<C: Equal + Shown + Copy + Owned>(
+  edit running: Map<Int, C>,
+  room: Int,
+  notices: Map<Int, Notice<C>>,
+) {
   var is_past_stops = false
   for key, notice in notices {
     match notice {
@@ -113,6 +156,7 @@ fn hear<C: Equal + Shown + Copy + Owned>(edit running: Map<Int, C>, notices: Map
       :stop => expect running.swap_remove(key) is not none and not is_past_stops
     }
 
+    expect running.size <= room
     if notice is not :stop { is_past_stops = true }
   }
 }
@@ -122,10 +166,12 @@ fn expect_same_entries<T: Shown + Copy>(found: Map<Int, T>, expected: Map<Int, T
   for key, value in expected { expect printed<T>(found.get(key)) == printed(some(value)) }
 }
 
-fn Model.expect_same(self, registry: Registry<Int, Int, D, C>) {
+fn Model.expect_same<D, C, R: Limit + Plain>(self, registry: Registry<Int, Int, D, C, R>) {
   expect_same_entries(registry.supplied, @supplied)
   expect registry.next_report_at() == @next_report_at()
+  expect registry.waiting() == @line and registry.waiting_count() == @line.size
   for key in 0..keys {
+    expect registry.is_waiting(key) == @line.has(key)
     expect printed(registry.combined(key)) == printed(@combined(key))
     expect registry.holders_of(key)
       == @demands.keys().filter(place => place.1 == key).map(place => place.0).sorted()
@@ -143,14 +189,19 @@ fn Model.expect_same(self, registry: Registry<Int, Int, D, C>) {
   }
 }
 
-fn compare<D: Comparable + Shown + Copy + Owned, C: Comparable + Shown + Copy + Owned>(
+fn all_equal<C>(_combined: C) -> Int { 0 }
+
+fn compare<D: Comparable + Shown + Copy + Owned, C: Comparable + Shown + Copy + Owned, R: Limit + Plain>(
   offered: [D; choices],
   take combine: fn([D]) -> C,
   linger: Duration,
   steps: [Step],
+  limit: R = Unlimited {},
+  take urgency: fn(C) -> Int = all_equal,
 ) {
-  var registry = Registry<Int, Int, D, C>.new(combine, linger)
-  var model = Model<D, C> { offered, combine, linger }, running = Map<Int, C>()
+  var registry = Registry<Int, Int, D, C, R>.new(combine, linger, room: limit, urgency: urgency)
+  room: Int = limit.most_keys() else keys
+  var model = Model<D, C> { offered, combine, linger, room, urgency }, running = Map<Int, C>()
   var now = MonotonicTime.distant_past() + 24h
   for step in steps {
     match step {
@@ -177,9 +228,9 @@ fn compare<D: Comparable + Shown + Copy + Owned, C: Comparable + Shown + Copy + 
         is_due = next is :at_once or (next is :at(time) and time <= now)
         was_unwanted_since = copy model.unwanted_since
         notices = registry.report(now)
-        expect_same_entries(notices, model.report(now))
+        expect_same_entries(notices, model.report(now, notices.keys() + registry.waiting()))
         expect is_due or (notices.is_empty() and model.unwanted_since == was_unwanted_since)
-        hear(edit running, notices)
+        hear(edit running, room, notices)
         expect_same_entries(running, registry.supplied)
       }
     }
@@ -200,6 +251,24 @@ fn combine_rates(rates: [Int], rule: Rule) -> List<Int> {
 
 fn compare_ints(rule: Rule, linger: Duration, steps: [Step]) {
   compare([1, 2, 3, 4], combine_rates(_, rule), linger, steps)
+}
+
+// Urgencies often tie, can be negative, and may fall when a holder joins.
+fn uneven_urgency(rates: List<Int>) -> Int { rates.sum() % 3 - 1 }
+
+fn compare_with_room(rule: Rule, linger: Duration, room: Room, is_urgent: Bool, steps: [Step]) {
+  if is_urgent {
+    compare(
+      [1, 2, 3, 4],
+      combine_rates(_, rule),
+      linger,
+      steps,
+      limit: room,
+      urgency: uneven_urgency,
+    )
+  } else {
+    compare([1, 2, 3, 4], combine_rates(_, rule), linger, steps, limit: room)
+  }
 }
 
 // The period tells the two zeros apart, and can change while the total stays a NaN.
@@ -226,6 +295,16 @@ fn compare_sets(linger: Duration, steps: [Step]) {
 
 test "the registry agrees with the model" (rule: Rule, linger: Seconds, steps: List<Step>) {
   compare_ints(rule, Duration.from_seconds(linger), steps)
+}
+
+test "it agrees when there's a room" (
+  rule: Rule,
+  linger: Seconds,
+  room: SmallRoom,
+  is_urgent: Bool,
+  steps: List<Step>,
+) {
+  compare_with_room(rule, Duration.from_seconds(linger), room, is_urgent, steps)
 }
 
 test "it agrees on floats, with both zeros and a NaN" (linger: Seconds, steps: List<Step>) {
@@ -264,3 +343,24 @@ test "it agrees over a long run in which keys are often unwanted" {
 
 test "it agrees over a long run of floats" { compare_floats(each(0s, 4s), long_run()) }
 test "it agrees over a long run of Sets" { compare_sets(each(0s, 4s), long_run()) }
+
+test "it agrees over a long run in which keys often wait" {
+  compare_with_room(each(Rule.all), each(0s, 4s), each(1, 2, 3), each(true, false), long_run())
+}
+
+// The two zeros have opposite periods.
+fn sign_of_period(combined: (F64, F64)) -> Int {
+  if combined.0 < 0.0 { -1 } else { 1 }
+}
+
+test "it agrees over a long run of floats that wait" {
+  room: Room = 2
+  compare(
+    [0.0, -0.0, 1.0, nan],
+    period_and_total,
+    4s,
+    long_run(),
+    limit: room,
+    urgency: sign_of_period,
+  )
+}
