@@ -1,11 +1,12 @@
 // Runs large tables through the registry and prints how long each takes. If a call's cost grew with
 // the whole table, these would take hours and not seconds.
 
-import interest { Registry }
+import interest { Registry, Room }
 
 const size = 1_000_000
 
 type Rates = Registry<Int, Int, Int, Int>
+type RatesWithRoom = Registry<Int, Int, Int, Int, Room>
 data Miscount { what: Text, found: Int, expected: Int }
 
 fn fastest(rates: [Int]) -> Int { rates.max() else panic("there's always a demand") }
@@ -53,6 +54,54 @@ fn many_small_reports(began: MonotonicTime) {
   expect_count("waits for a deadline", waits, size)
 }
 
+fn a_long_line(now: MonotonicTime) {
+  var registry = RatesWithRoom.new(fastest, linger: 30s, room: 1), handovers = 0
+  for key in 0..size { registry.declare(key, key, 1) }
+  expect_count("starts", registry.report(now).size, 1)
+  expect_count("waiting keys", registry.waiting_count(), size - 1)
+  for _ in 0..100_000 {
+    running = copy registry.supplied.key_at(0)
+    registry.withdraw(running, running)
+    notices = registry.report(now).into_list()
+    if notices is [(stopped, :stop), (_, :start(1))] and stopped == running { handovers += 1 }
+  }
+
+  expect_count("handovers", handovers, 100_000)
+  expect_count("waiting keys", registry.waiting_count(), 899_999)
+  expect_count("keys in the line", registry.waiting().size, 899_999)
+}
+
+fn the_rate(rate: Int) -> Int { rate }
+
+// Each key has an urgency of its own, and each report moves one from anywhere to the front.
+fn a_line_that_keeps_changing(now: MonotonicTime) {
+  var registry = RatesWithRoom.new(fastest, room: 1, urgency: the_rate), notices = 0
+  for key in 0..size { registry.declare(key, key, scattered(key)) }
+  expect_count("starts", registry.report(now).size, 1)
+  for key in 0..100_000 {
+    registry.declare(key, key, size + key)
+    notices += registry.report(now).count((_, notice) => notice is not :change(_, _))
+  }
+
+  expect_count("starts and stops", notices, 0)
+  expect_count("the first in line", registry.waiting()[0], 99_999)
+}
+
+// The room is full of lingering keys, and each newcomer displaces one.
+fn many_early_stops(now: MonotonicTime) {
+  var registry = RatesWithRoom.new(fastest, linger: 30s, room: size), notices = 0
+  for key in 0..size { registry.declare(0, key, 1) }
+  expect_count("starts", registry.report(now).size, size)
+  registry.withdraw_all(0)
+  for key in size..size + 100_000 {
+    registry.declare(0, key, 1)
+    notices += registry.report(now).size
+  }
+
+  expect_count("starts and stops", notices, 200_000)
+  expect_count("running keys", registry.supplied.size, size)
+}
+
 fn timed<E>(name: Str, run: fn(MonotonicTime) fails E) fails E {
   began = Clock.monotonic()
   run(began)
@@ -63,4 +112,7 @@ fn main() {
   timed("one holder of many keys", one_holder_of_many_keys)
   timed("many holders of one key", many_holders_of_one_key)
   timed("many small reports", many_small_reports)
+  timed("a long line", a_long_line)
+  timed("a line that keeps changing", a_line_that_keeps_changing)
+  timed("many early stops", many_early_stops)
 }
