@@ -58,12 +58,18 @@ pub fn Deadlines.cancel(edit self, key: K) {
   if keys.is_empty() { _ = @by_time.remove(deadline) }
 }
 
-// Removes and returns a key whose deadline is at or before `now`, if there is one.
+// Removes and returns a key that has the earliest deadline, if that's at or before `now`.
 pub fn Deadlines.pop_due(edit self, now: MonotonicTime) -> K? {
   claim result is none or @size() < (old self).size()
   claim if result is some(key) { (old self).get(key) is some(deadline) and deadline <= now }
   claim every key: K {
     @get(key) == if result == key { none } else { (old self).get(key) }
+  }
+
+  claim if result is some(key) and (old self).get(key) is some(first) {
+    every other: K {
+      if @get(other) is some(deadline) { first <= deadline }
+    }
   }
 
   claim if result is none {
