@@ -5,8 +5,10 @@ pub module
 
 import ./deadlines { Deadlines }
 import ./demands { Demands }
-import ./line { Line }
+import ./line { Line, Place }
 import ./sameness
+
+part report_steps
 
 // Lets the registry tell whether two demands are the very same. Most types meet this by themselves.
 // A record that keeps a float, a Set or a Map in a private field has to say
@@ -19,11 +21,11 @@ pub type Linger = Duration where it >= 0s
 // The most keys that may run at once, lingering ones included.
 pub type Room = Int where it >= 1
 
-// Stands in for the room of a registry that wasn't given one.
+// Stands in for Room in the type of a registry that can't have one.
 pub data Unlimited {}
 
-// A registry's type says whether it has a room, so that code which is handed one without a room
-// can rely on every held key's being supplied, and can prove it.
+// A registry's type says whether it may have a room, so that code which is handed one that can't
+// may rely on every held key's being supplied, and can prove it.
 pub trait Limit { most_keys(self) -> Room? uses nothing }
 
 pub Room is Limit {
@@ -42,11 +44,11 @@ pub type Notice<C> = start(C) | change(before: C, after: C) | stop
 pub type NextReport = at_once | at(MonotonicTime) | idle
 
 // H names a holder, and K is a key. D is one holder's demand on a key, and C is what a key's
-// demands combine into. R is Room if the supplier's room is limited.
+// demands combine into. R is Room if the supplier's room may be limited.
 pub type Registry<H: Key + Ordered + Copy + Owned, K: Key + Copy + Owned, D: Comparable + Copy + Owned, C: Comparable + Copy + Owned, R: Limit + Plain = Unlimited> {
   pub readonly combine: fn([D]) -> C,
   pub readonly linger: Linger,
-  pub readonly room: R,
+  pub readonly room: R?,
   pub readonly urgency: fn(C) -> Int,
   internal readonly demands: Demands<H, K, D>,
   // The keys that have been started and not stopped, each with the demand that was last reported.
@@ -62,40 +64,68 @@ pub type Registry<H: Key + Ordered + Copy + Owned, K: Key + Copy + Owned, D: Com
   claim every key: K {
     if @lingering.get(key) is not none { @supplied.has(key) }
   }
-  claim every key in @touched { @demands.is_held(key) or @supplied.has(key) }
+  claim every key in @touched {
+    @demands.is_held(key) or @supplied.has(key) or @line.has(key)
+  }
+  claim every key: K { not (@line.has(key) and @supplied.has(key)) }
+
+  // The room is never exceeded, and keys only wait if it's full and nothing lingers.
+  claim if @room?.most_keys() is some(room) { @supplied.size <= room }
+  claim @line.size() == 0
+    or (@room?.most_keys() == @supplied.size and every key: K { @lingering.get(key) is none })
 
   // A key that hasn't been touched is as the last report left it.
   claim every key: K {
     if not @touched.has(key) {
       if @demands.is_held(key) {
-        @supplied.has(key)
-          and @lingering.get(key) is none
-          and if @demands.combined(key, @combine) returns wanted {
-            is_same(@supplied.get(key), wanted)
-          }
+        (@supplied.has(key) or @line.has(key)) and @lingering.get(key) is none
       } else {
-        @supplied.has(key) == (@lingering.get(key) is not none)
+        @supplied.has(key) == (@lingering.get(key) is not none) and not @line.has(key)
+      }
+    }
+  }
+  claim every key: K {
+    if not @touched.has(key) and @supplied.has(key) {
+      if @demands.combined(key, @combine) returns some(wanted) {
+        is_same(@supplied.get(key), some(wanted))
+      }
+    }
+  }
+  claim every key: K {
+    if not @touched.has(key) and @line.place(key) is some(place) {
+      if urgency_of(@demands, key, @combine, @urgency) returns some(urgency) {
+        place.urgency == urgency
       }
     }
   }
 
-  // Only a report changes what's supplied, or when it's to stop.
+  // Only a report changes what's supplied, when it's to stop, or what's waiting.
   claim every pub method except [report] {
-    identical(@supplied, old @supplied) and identical(@lingering, old @lingering)
+    identical(@supplied, old @supplied)
+      and identical(@lingering, old @lingering)
+      and identical(@line, old @line)
   }
-  claim every pub method { identical(@combine, old @combine) and @linger == old @linger }
+  claim every pub method {
+    identical(@combine, old @combine)
+      and @linger == old @linger
+      and identical(@room, old @room)
+      and identical(@urgency, old @urgency)
+  }
 
 // `combine` is given all the demands on one key, in order of holder. There's always at least one.
 // `urgency` is given a key's combined demand, and the key with the greater answer gets room first.
 pub fn Registry.new(
   take combine: fn([D]) -> C,
   linger: Linger = 0s,
-  room: R = Unlimited {},
+  room: R? = none,
   take urgency: fn(C) -> Int = equally_urgent,
 ) -> Registry<H, K, D, C, R> {
   claim result.supplied.is_empty()
     and result.linger == linger
     and identical(result.combine, old combine)
+  claim identical(result.room, room)
+    and identical(result.urgency, old urgency)
+    and result.waiting_count() == 0
   claim every holder: H, key: K { result.demand(holder, key) is none }
 
   Registry {
@@ -198,7 +228,17 @@ pub fn Registry.is_waiting(self, key: K) -> Bool { @line.has(key) }
 pub fn Registry.waiting_count(self) -> Int { @line.size() }
 
 // Returns the keys that the last report left waiting, with the next to start first.
-pub fn Registry.waiting(self) -> List<K> { @line.keys() }
+pub fn Registry.waiting(self) -> List<K> {
+  claim result.size == @waiting_count()
+  claim every key: K { result.has(key) == @is_waiting(key) }
+  claim every at in 1..result.size {
+    @line.place(result[at - 1]) is some(ahead)
+      and @line.place(result[at]) is some(behind)
+      and ahead.is_ahead_of(behind)
+  }
+
+  @line.keys()
+}
 
 // Returns when a report may next have something to do. If a demand on a held, supplied or waiting
 // key has changed since the last report, that's at once, whatever the deadlines.
@@ -227,22 +267,65 @@ pub fn Registry.report(edit self, now: MonotonicTime) -> Map<K, Notice<C>> {
 
   claim has_stops_first(result)
 
-  // A held key is never stopped.
+  // A held key is never stopped. It either runs or waits, and without a room it runs.
   claim every key: K {
     if @demands.is_held(key) {
-      result.get(key) is not some(:stop) and @supplied.has(key) and @lingers_until(key) is none
+      result.get(key) is not some(:stop)
+        and @supplied.has(key) != @is_waiting(key)
+        and @lingers_until(key) is none
     }
   }
 
-  // It's supplied at its combined demand.
   claim every key: K {
-    if @combined(key) returns some(wanted) { is_same(@supplied.get(key), some(wanted)) }
+    if @is_waiting(key) {
+      @room?.most_keys() is not none and @demands.is_held(key) and not result.has(key)
+    }
   }
 
-  // The supplier hears of it exactly when that isn't the demand that it had.
+  // Unless it waits, it's supplied at its combined demand.
   claim every key: K {
-    if @combined(key) returns some(wanted) {
-      result.has(key) != is_same((old @supplied).get(key), some(wanted))
+    if not @is_waiting(key) {
+      if @combined(key) returns some(wanted) { is_same(@supplied.get(key), some(wanted)) }
+    }
+  }
+
+  // The supplier then hears of it exactly when that isn't the demand that it had.
+  claim every key: K {
+    if not @is_waiting(key) {
+      if @combined(key) returns some(wanted) {
+        result.has(key) != is_same((old @supplied).get(key), some(wanted))
+      }
+    }
+  }
+
+  // A key waits only if all the room is taken by held keys.
+  claim @waiting_count() == 0
+    or (@room?.most_keys() == @supplied.size and every key: K {
+      if @supplied.has(key) { @demands.is_held(key) }
+    })
+
+  // A waiting key's urgency is that of its present demand. It keeps its ticket, and a newcomer gets
+  // a later one.
+  claim every key: K {
+    if @line.place(key) is some(place) {
+      if urgency_of(@demands, key, @combine, @urgency) returns some(urgency) {
+        place.urgency == urgency
+      }
+    }
+  }
+
+  claim every key: K {
+    if @line.place(key) is some(place) { has_its_ticket(old @line, key, place) }
+  }
+
+  // No key starts while one that's more urgent, or as urgent and longer in the line, is left
+  // waiting.
+  claim every key: K, other: K {
+    if result.get(key) is some(:start(_)) and @line.place(other) is some(place) {
+      if urgency_of(@demands, key, @combine, @urgency) returns some(urgency) {
+        urgency > place.urgency
+          or (urgency == place.urgency and not came_earlier(old @line, other, key))
+      }
     }
   }
 
@@ -250,11 +333,13 @@ pub fn Registry.report(edit self, now: MonotonicTime) -> Map<K, Notice<C>> {
   spec was_due = old is_due(@next_report_at(), now)
   claim was_due or result.is_empty()
   claim was_due or every key: K { @lingers_until(key) == (old self).lingers_until(key) }
+  claim was_due or every key: K { @line.place(key) == (old @line).place(key) }
 
   // Nor does its loop spin, since the next report is never due already.
   claim not is_due(@next_report_at(), now)
 
-  // An unwanted key is stopped exactly when its time is up, and nothing else is said of it.
+  // An unwanted key is stopped when its time is up, and nothing else is said of it. It's only
+  // stopped sooner if that leaves no room to spare, and no key with an earlier deadline lingering.
   claim every key: K {
     if not @demands.is_held(key) {
       deadline = (old self).lingers_until(key) else (now + @linger)
@@ -262,8 +347,12 @@ pub fn Registry.report(edit self, now: MonotonicTime) -> Map<K, Notice<C>> {
         not result.has(key)
       } else if deadline <= now {
         result.get(key) is some(:stop)
+      } else if result.has(key) {
+        result.get(key) is some(:stop)
+          and @room?.most_keys() == @supplied.size
+          and is_earliest(@lingering, deadline)
       } else {
-        not result.has(key) and @lingers_until(key) == deadline
+        @lingers_until(key) == deadline
       }
     }
   }
@@ -273,111 +362,24 @@ pub fn Registry.report(edit self, now: MonotonicTime) -> Map<K, Notice<C>> {
 
   // Lingers are canceled before any key is stopped, so that a key that's held again survives.
   touched = replace(edit @touched, Set())
-  for key in touched {
-    invariant every other: K {
-      @lingering.get(other)
-        == if not touched.has(other) or _rest.has(other) {
-          (old @lingering).get(other)
-        } else if @demands.is_held(other) {
-          none
-        } else {
-          some((old @lingering).get(other) else (now + @linger))
-        }
-    }
-
-    if @demands.is_held(key) {
-      @lingering.cancel(key)
-    } else if @line.has(key) {
-      @line.remove(key)
-    } else {
-      @lingering.add(key, now + @linger)
-    }
-  }
+  update_lingers(edit @lingering, touched, @demands, @line, now + @linger)
 
   // With a room, a key only starts by way of the line, so that it can't pass those that wait.
-  if @room.most_keys() is not none {
-    for key in touched {
-      if not @supplied.has(key) and @demands.combined(key, @combine) is some(wanted) {
-        @line.put(key, @urgency(wanted))
-      }
-    }
+  room = @room?.most_keys()
+  if room is not none {
+    update_line(edit @line, touched, @demands, @supplied, @combine, @urgency)
   }
 
-  var notices = Map<K, Notice<C>>()
-  spec planned = @lingering
-  loop {
-    decreases @lingering.size()
-    invariant every other: K {
-      if notices.has(other) {
-        notices[other] is :stop
-          and planned.get(other) is some(deadline)
-          and deadline <= now
-          and @lingering.get(other) is none
-          and not @supplied.has(other)
-      } else {
-        @lingering.get(other) == planned.get(other)
-          and identical(@supplied.get(other), (old @supplied).get(other))
-      }
-    }
-
-    // While the line needs more room, the earliest deadline counts as due, however far off it is.
-    is_short = @room.most_keys() is some(room) and @line.size() > room - @supplied.size
-    key = @lingering.pop_due(if is_short { MonotonicTime.distant_future() } else { now }) else break
-    @supplied.swap_remove(key)
-    notices[key] = :stop
-  }
-
-  spec stops = notices
-  spec kept = @supplied
-  for key in touched {
-    invariant has_stops_first(notices)
-    invariant every other: K {
-      if touched.has(other) and not _rest.has(other) and @demands.is_held(other) {
-        @supplied.has(other) and leads_to(notices.get(other), kept.get(other), @supplied.get(other))
-      } else {
-        identical(notices.get(other), stops.get(other))
-          and identical(@supplied.get(other), kept.get(other))
-      }
-    }
-
-    invariant every other: K {
-      if touched.has(other) and not _rest.has(other) {
-        if @demands.combined(other, @combine) returns some(wanted) {
-          is_same(@supplied.get(other), some(wanted))
-            and notices.has(other) != is_same(kept.get(other), some(wanted))
-        }
-      }
-    }
-
-    if @line.has(key) { continue }
-    wanted = @demands.combined(key, @combine) else continue
-    if supply(edit @supplied, key, wanted) is some(notice) { notices[key] = notice }
-  }
-
-  while @room.most_keys() is some(room) and @supplied.size < room {
-    key = @line.pop_first() else break
-    wanted = @demands.combined(key, @combine) else never
-    if supply(edit @supplied, key, wanted) is some(notice) { notices[key] = notice }
+  var notices = end_lingers(edit @lingering, edit @supplied, now, room, @line.size())
+  prove was_due or every key: K { not notices.has(key) }
+  prove if notices.size > 0 { notices.has(notices.key_at(0)) }
+  prove was_due or (notices.size == 0 and @supplied.size == old @supplied.size)
+  supply_touched(edit @supplied, edit notices, touched, @demands, @line, @combine)
+  if room is some(most) {
+    start_waiting(edit @line, edit @supplied, edit notices, most, @demands, @combine)
   }
 
   notices
-}
-
-// Records that a key is supplied as it's wanted, and returns the notice that this takes, if any.
-fn supply<K: Key + Copy + Owned, C: Comparable + Copy + Owned>(
-  edit supplied: Map<K, C>,
-  key: K,
-  take wanted: C,
-) -> Notice<C>? {
-  // The second test is for a demand that holds a NaN, and so isn't equal to itself.
-  if supplied.get(key) is some(current) and (current == wanted or current.is_identical(wanted)) {
-    return none
-  }
-
-  match supplied.put(key, wanted) {
-    some(before) => :change(before, wanted)
-    none => :start(wanted)
-  }
 }
 
 // Whether a caller who follows `next` would report at `now`.
@@ -421,4 +423,27 @@ pub spec fn has_stops_first<K: Key + Copy, C: Copy>(notices: Map<K, Notice<C>>) 
       if entries[later].value is :stop { entries[earlier].value is :stop }
     }
   }
+}
+
+// Whether no lingering key has a deadline before `time`.
+spec fn is_earliest<K: Key + Copy + Owned>(lingering: Deadlines<K>, time: MonotonicTime) -> Bool {
+  every key: K {
+    if lingering.get(key) is some(deadline) { time <= deadline }
+  }
+}
+
+// Whether a key has the ticket that it had in `before`, or if it wasn't there, a later one than any
+// that was.
+spec fn has_its_ticket<K: Key + Copy + Owned>(before: Line<K>, key: K, place: Place) -> Bool {
+  if before.place(key) is some(kept) {
+    place.ticket == kept.ticket
+  } else {
+    place.ticket >= before.next_ticket
+  }
+}
+
+// Whether `key` was in the line, and `other` joined it later or wasn't there.
+spec fn came_earlier<K: Key + Copy + Owned>(line: Line<K>, key: K, other: K) -> Bool {
+  line.place(key) is some(first)
+    and not (line.place(other) is some(second) and second.ticket <= first.ticket)
 }

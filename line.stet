@@ -41,6 +41,13 @@ pub fn Line.new() -> Line<K> {
 
 pub spec fn Line.place(self, key: K) -> Place? { try @by_key.get(key) }
 
+// Whether every key in the line is behind `front`.
+pub spec fn Line.is_behind(self, front: Place) -> Bool {
+  every key: K {
+    if @place(key) is some(place) { front.is_ahead_of(place) }
+  }
+}
+
 pub fn Line.has(self, key: K) -> Bool { @by_key.has(key) }
 
 pub fn Line.size(self) -> Int { @by_key.size }
@@ -96,11 +103,7 @@ pub fn Line.pop_first(edit self) -> K? {
     @place(key) == if result == key { none } else { (old self).place(key) }
   }
 
-  claim if result is some(key) {
-    (old self).place(key) is some(front) and every other: K {
-      if @place(other) is some(place) { front.is_ahead_of(place) }
-    }
-  }
+  claim if result is some(key) { (old self).place(key) is some(front) and @is_behind(front) }
 
   proof @by_rank.size_counts_entries()
   key = copy (try @by_rank.first()).value

@@ -5,11 +5,11 @@
 // make each importer's release prove the package again.
 must only panic explicitly
 
-import ./interest { Comparable, Registry }
+import ./interest { Comparable, Limit, Registry, Room }
 
 // A key's combined demand is what comes of asking each of its holders, and combining the answers.
-pub fn combined_demand_is_fresh<D: Comparable + Copy + Owned, C: Comparable + Copy + Owned>(
-  registry: Registry<Int, Int, D, C>,
+pub fn combined_demand_is_fresh<D: Comparable + Copy + Owned, C: Comparable + Copy + Owned, R: Limit + Plain>(
+  registry: Registry<Int, Int, D, C, R>,
   key: Int,
 ) -> ProofOnly<Bool> {
   claim result
@@ -38,10 +38,25 @@ pub type Step<D> =
   | replace(Int, Map<Int, D>)
   | withdraw_all(Int)
 
+inline fn take_steps<D: Comparable + Copy + Owned, C: Comparable + Copy + Owned, R: Limit + Plain>(
+  edit registry: Registry<Int, Int, D, C, R>,
+  steps: [Step<D>],
+) {
+  for step in steps {
+    match step {
+      :declare(holder, key, demand) => registry.declare(holder, key, demand)
+      :withdraw(holder, key) => registry.withdraw(holder, key)
+      :replace(holder, demands) => registry.replace(holder, demands)
+      :withdraw_all(holder) => registry.withdraw_all(holder)
+    }
+  }
+}
+
 // Whatever happens between two reports, if a key's demands end up as they were, then the second
 // report says of it just what it would have said anyway. That's nothing, or a stop that was due.
-pub fn passing_interest_produces_nothing<D: Comparable + Copy + Owned, C: Comparable + Copy + Owned>(
-  edit registry: Registry<Int, Int, D, C>,
+// With a room, other keys can also bring about its start if it waits, or its stop if it lingers.
+pub fn passing_interest_produces_nothing<D: Comparable + Copy + Owned, C: Comparable + Copy + Owned, R: Limit + Plain>(
+  edit registry: Registry<Int, Int, D, C, R>,
   first: MonotonicTime,
   steps: [Step<D>],
   second: MonotonicTime,
@@ -51,15 +66,7 @@ pub fn passing_interest_produces_nothing<D: Comparable + Copy + Owned, C: Compar
 
   _ = registry.report(first)
   before = copy registry
-  for step in steps {
-    match step {
-      :declare(holder, other, demand) => registry.declare(holder, other, demand)
-      :withdraw(holder, other) => registry.withdraw(holder, other)
-      :replace(holder, demands) => registry.replace(holder, demands)
-      :withdraw_all(holder) => registry.withdraw_all(holder)
-    }
-  }
-
+  take_steps(edit registry, steps)
   was_wanted = before.combined(key)
   is_wanted = registry.combined(key)
   spec is_as_it_was = every holder: Int {
@@ -75,16 +82,117 @@ pub fn passing_interest_produces_nothing<D: Comparable + Copy + Owned, C: Compar
     if is_as_it_was {
       if before.lingers_until(key) is some(deadline) and deadline <= second {
         notices.get(key) is some(:stop)
+      } else if notices.get(key) is some(notice) {
+        registry.room?.most_keys() is not none and match notice {
+          :start(_) => before.is_waiting(key)
+          :change(_, _) => false
+          :stop => before.lingers_until(key) is not none
+        }
       } else {
-        not notices.has(key) and registry.lingers_until(key) == before.lingers_until(key)
+        registry.lingers_until(key) == before.lingers_until(key)
+          and registry.line.place(key)?.ticket == before.line.place(key)?.ticket
       }
     }
   )
 }
 
+// Whatever happens between two reports, if the same keys end up held, then the second report starts
+// no key, ends no linger before its time, and resets no wait.
+pub fn passing_interest_takes_no_room<D: Comparable + Copy + Owned, C: Comparable + Copy + Owned, R: Limit + Plain>(
+  edit registry: Registry<Int, Int, D, C, R>,
+  first: MonotonicTime,
+  steps: [Step<D>],
+  second: MonotonicTime,
+  key: Int,
+) -> ProofOnly<Bool> {
+  claim result
+
+  _ = registry.report(first)
+  before = copy registry
+  take_steps(edit registry, steps)
+  spec is_as_it_was = every other: Int {
+    registry.demands.is_held(other) == before.demands.is_held(other)
+  }
+
+  notices = registry.report(second)
+  proof sizes_follow_keys(before.supplied, registry.supplied)
+  proof sizes_follow_keys(registry.supplied, before.supplied)
+  prove if is_as_it_was and before.waiting_count() > 0 {
+    every other: Int {
+      if before.supplied.has(other) { registry.supplied.has(other) }
+    }
+  }
+
+  prove if is_as_it_was {
+    every other: Int {
+      if registry.supplied.has(other) { before.supplied.has(other) }
+    }
+  }
+
+  proof_only(
+    if is_as_it_was {
+      notices.get(key) is not some(:start(_))
+        and registry.line.place(key)?.ticket == before.line.place(key)?.ticket
+        and if before.lingers_until(key) is some(deadline) and deadline > second {
+          registry.lingers_until(key) == deadline
+        }
+    }
+  )
+}
+
+// A supplier that acts on a report's notices one by one is within its room after each of them.
+pub fn room_is_never_exceeded<D: Comparable + Copy + Owned, C: Comparable + Copy + Owned, R: Limit + Plain>(
+  edit registry: Registry<Int, Int, D, C, R>,
+  now: MonotonicTime,
+) -> ProofOnly<Bool> {
+  claim result
+
+  room = registry.room?.most_keys() else return proof_only(true)
+  var running = copy registry.supplied
+  notices = registry.report(now).entry_list()
+  for at, notice in notices {
+    invariant running.size <= room
+    invariant every key: Int {
+      if running.has(key) and not registry.supplied.has(key) {
+        any later in at..notices.size {
+          notices[later].key == key and notices[later].value is :stop
+        }
+      }
+    }
+
+    match notice.value {
+      :start(demand) | :change(_, demand) => running[notice.key] = demand
+      :stop => _ = running.swap_remove(notice.key)
+    }
+
+    proof sizes_follow_keys(running, registry.supplied)
+    if running.size > room { return proof_only(false) }
+  }
+
+  proof_only(true)
+}
+
+// If `many` has all the keys of `few`, then it's larger, or else it has no others.
+proof fn sizes_follow_keys<V>(few: Map<Int, V>, many: Map<Int, V>) {
+  spec is_within = every key: Int {
+    if few.has(key) { many.has(key) }
+  }
+
+  claim if is_within { few.size <= many.size }
+  claim if is_within and few.size == many.size {
+    every key: Int {
+      if many.has(key) { few.has(key) }
+    }
+  }
+
+  if is_within {
+    pigeonhole(few.entry_list(), entry => entry.key, many.entry_list().map(entry => entry.key))
+  }
+}
+
 // After a report, a caller who sleeps until next_report_at isn't woken for nothing.
-pub fn next_report_has_a_stop<D: Comparable + Copy + Owned, C: Comparable + Copy + Owned>(
-  edit registry: Registry<Int, Int, D, C>,
+pub fn next_report_has_a_stop<D: Comparable + Copy + Owned, C: Comparable + Copy + Owned, R: Limit + Plain>(
+  edit registry: Registry<Int, Int, D, C, R>,
   now: MonotonicTime,
 ) -> ProofOnly<Bool> {
   claim result
@@ -105,20 +213,28 @@ pub fn choose_types(
   edit ints: Registry<Int, Int, Int, Int>,
   edit floats: Registry<Int, Int, F64, F64>,
   edit watches: Registry<Int, Int, Watch, Watch>,
+  edit ints_with_room: Registry<Int, Int, Int, Int, Room>,
+  edit floats_with_room: Registry<Int, Int, F64, F64, Room>,
+  edit watches_with_room: Registry<Int, Int, Watch, Watch, Room>,
   now: MonotonicTime,
 ) {
   call_rules(edit ints, now)
   call_rules(edit floats, now)
   call_rules(edit watches, now)
+  call_rules(edit ints_with_room, now)
+  call_rules(edit floats_with_room, now)
+  call_rules(edit watches_with_room, now)
 }
 
 // Each rule is proved for all of its arguments, and not just for these.
-fn call_rules<D: Comparable + Copy + Owned, C: Comparable + Copy + Owned>(
-  edit registry: Registry<Int, Int, D, C>,
+fn call_rules<D: Comparable + Copy + Owned, C: Comparable + Copy + Owned, R: Limit + Plain>(
+  edit registry: Registry<Int, Int, D, C, R>,
   now: MonotonicTime,
 ) {
   _ = combined_demand_is_fresh(registry, 0)
   _ = passing_interest_produces_nothing(edit registry, now, [], now, 0)
+  _ = passing_interest_takes_no_room(edit registry, now, [], now, 0)
+  _ = room_is_never_exceeded(edit registry, now)
   _ = next_report_has_a_stop(edit registry, now)
 }
 
