@@ -36,7 +36,7 @@ demo/main.stet is a longer example, with fields, rates and a key that lingers.
 
 | Call | What it does |
 |-|-|
-| `new(combine, linger: 0s)` | Makes an empty registry. |
+| `new(combine, linger: 0s, room: none, urgency: …)` | Makes an empty registry. The last two are for [a supplier with limited room](#limited-room). |
 | `declare(holder, key, demand)` | Sets a holder's demand on a key, in place of any that it had. |
 | `withdraw(holder, key)` | Removes that demand, if there is one. |
 | `replace(holder, demands)` | Makes a Map the holder's whole list. |
@@ -46,6 +46,7 @@ demo/main.stet is a longer example, with fields, rates and a key that lingers.
 | `combined(key)` | The key's combined demand right now, or none if nobody holds it. |
 | `supplied` | A Map of the running keys, each with its last reported demand. Replay it to a supplier that reconnects. |
 | `lingers_until(key)` | When an unwanted key is due to stop, as of the last report. |
+| `is_waiting(key)`, `waiting_count()`, `waiting()` | Which held keys found no room, as of the last report. The list has the next to start first. |
 | `demand(holder, key)`, `keys_of(holder)`, `holders_of(key)` | Who wants what. |
 
 **Combining.** `combine` is a named function, which may carry arguments, as in `capped(_, 100)`. It
@@ -80,9 +81,10 @@ nothing could tell the two values apart:
   or for Urls that may have come from `any_url` or `net.any_plaintext`.
 
 **Lingering.** The first report that finds a running key unwanted begins its linger, and the first
-report at or after `now + linger` stops it. Until then it keeps its last demand. If a report finds
-it held again, there's no stop or start, and only a change if the demand differs. To shut down,
-withdraw every holder and call `report(MonotonicTime.distant_future())`.
+report at or after `now + linger` stops it, unless a held key needs its room sooner. Until then it
+keeps its last demand. If a report finds it held again, there's no stop or start, and only a change
+if the demand differs. To shut down, withdraw every holder and call
+`report(MonotonicTime.distant_future())`.
 
 **When to report.** This loop tells the supplier all that's due. Call it with the present time after
 your edits, and again when the time that it returns has come. If it returns none, nothing is due
@@ -102,37 +104,99 @@ fn catch_up(edit registry: Registry<Text, Text, Int, Int>, now: MonotonicTime) -
 }
 ```
 
-**Cost.** A report combines only the keys whose demands have changed, each from all of its demands,
-and never scans the table. With a million keys or holders, a call takes a few microseconds for each
-demand that it involves. A million keys, each with its own holder, take about 450 MB.
+**Cost.** A report combines only the keys whose demands have changed and those that it starts, each
+from all of its demands, and never scans the table or the line. With a million keys or holders, a
+call takes a few microseconds for each demand that it involves. A million keys, each with its own
+holder, take about 450 MB, whether they run or wait.
+
+## Limited room
+
+A room is the most keys that may run at once, lingering ones included, and has to be at least 1. To
+give one, add `Room` as a fifth type. A registry without that type can't have a room, so its users
+can rely on every held key's being supplied.
+
+```stet
+import shared/interest { Registry, Room }
+
+type Sensors = Registry<Text, Text, Int, Int, Room>
+
+fn fastest(rates: [Int]) -> Int { rates.max() else panic("there's always a demand") }
+
+// A key is as urgent as its combined rate. Without this function, all keys are equally urgent.
+fn by_rate(rate: Int) -> Int { rate }
+
+fn tell(edit sensors: Sensors) {
+  for sensor, notice in sensors.report(Clock.monotonic()) { Console.print("{sensor}: {notice}") }
+  for sensor in sensors.waiting() { Console.print("{sensor} waits") }
+}
+
+fn main() {
+  var sensors = Sensors.new(fastest, linger: 30s, room: 2, urgency: by_rate)
+
+  // Prints "wind: start(10)", "rain: start(2)" and "air waits".
+  sensors.replace("dashboard", Map.of_pairs([("air", 1), ("rain", 2), ("wind", 10)]))
+  tell(edit sensors)
+
+  // Rain would linger, but air needs its room. Prints "rain: stop" and "air: start(1)".
+  sensors.withdraw("dashboard", "rain")
+  tell(edit sensors)
+}
+```
+
+With a room, two rules bend: a held key may wait instead of being supplied, and a linger may end
+early for a key that needs its room.
+
+**The line.** A report first begins, cancels and ends lingers. Then it takes the held keys that
+aren't running. The one with the greater urgency goes first, judged by its combined demand at this
+report, and among equals, the one that has waited through more reports. Each starts if there's free
+room. If there's none, the lingering key with the earliest deadline is stopped to make some, even if
+its linger has only just begun. If nothing lingers, the rest wait. A running key that somebody holds
+never gives way. Further ties aren't promised, but the same calls always settle them the same way.
+
+**Waiting.** The supplier hears nothing of a waiting key, and its demands can be read and edited
+like any others. An edit can alter its urgency, but not how long it has waited, even if the key is
+withdrawn and declared again between two reports. A report that finds it unheld drops it, with no
+notice and no linger, and after that it would wait afresh. Waiting never makes a report due, but an
+edit that changes a waiting key's demands makes one due at once.
 
 ## What's proved
 
 - A key's combined demand is exactly your function's result for its current holders' demands.
-- After a report, every held key is supplied at its combined demand, or at one that's `==` to it. It
-  gets a notice only if that wasn't so already. A held key is never stopped.
+- After a report, every held key is supplied at its combined demand, or at one that's `==` to it,
+  unless it waits for room. It gets a notice only if that wasn't so already, and none if it waits. A
+  held key is never stopped. Without a room, nothing waits.
 - Only a key that isn't running is started, and only a running one is changed or stopped. Nothing
   else alters which keys are running, so starts and stops alternate.
 - A report's stops come before its starts and changes.
 - If a key's demands are the very same at two reports, then whatever happened between them, the
-  second says nothing of it, apart from a stop that was due anyway.
-- An unwanted key is stopped by the first report at or after its deadline, and by no earlier one.
+  second says nothing of it, apart from a stop that was due anyway. With a room, it may also be
+  started if it was waiting, or stopped early if it was lingering.
+- If the same keys are held at two reports, then whatever happened between them, the second starts
+  no key, ends no linger early and resets no wait.
+- An unwanted key is stopped by the first report at or after its deadline. An earlier one only stops
+  it if that report ends with the room full, and with no earlier deadline still lingering. So no
+  more lingers are cut short than the starts need.
+- A supplier that acts on a report's notices in order is within its room after each of them.
+- After a report, a key waits only if it's held and all the room is taken by held keys.
+- No key starts while one that's more urgent, or as urgent and longer in the line, is left waiting.
+  `waiting()` lists just the waiting keys, in that order. A key keeps its seniority for as long as
+  it waits, and only a report alters the line.
 - Any time that `next_report_at()` names is the deadline of a running key that nobody holds.
 - A report before that time, or while the answer is idle, has nothing to say, and begins or ends no
-  linger. Straight after a report, the answer is never at once. It's idle, or a time that's later
-  than the report's, and a report at that time stops a key.
+  linger or wait. Straight after a report, the answer is never at once. It's idle, or a time that's
+  later than the report's, and a report at that time stops a key.
 - `declare`, `withdraw`, `replace` and `withdraw_all` leave the holder with just the demands that
   they describe, and alter nobody else's. A `declare` of the demand that's already there, or a
   `withdraw` of one that isn't, changes nothing at all.
 - The table of demands keeps no entry for a holder or a key that has none.
-- No lookup in the package's own indexes can fail. `stet add` still counts three as guards, since
+- No lookup in the package's own indexes can fail. `stet add` still counts some as guards, since
   your release doesn't repeat these proofs.
 
-**Where the proofs stop.** They cover any combining function that returns. Their holders and keys
-are Ints, and their demands are Ints, floats (with NaN and both zeros), and a record of a Set and a
-float, each combined into its own type. The claims about a single call are also proved for the
-demo's types, whose holders and keys are Text. Other types run the same code, but have no proof of
-their own.
+**Where the proofs stop.** They cover any combining and urgency functions that return, with any room
+or none. Their holders and keys are Ints, and their demands are Ints, floats (with NaN and both
+zeros), and a record of a Set and a float, each combined into its own type. The claims about a
+single call are also proved for the demo's types, whose holders and keys are Text, and which have no
+room. Other types run the same code, but have no proof of their own.
 
 The test for sameness is proved exact for those three kinds of demand, for a Map of floats, and for
 a sample record with a List, an array, a tuple, an optional, a variant and a Frozen. Nothing checks
@@ -145,10 +209,13 @@ an `is_identical` that you write yourself.
 - That the compiler refuses the types whose sameness can't be known (test/lookalikes.sh).
 - That the loop above works as it stands, and that the compiler refuses to take the answer of
   `next_report_at()` for a time or an optional time (test/next_report.sh).
+- That the example with a room works as it stands, and that a room below 1 is refused
+  (test/room.sh).
 - That a program which imports the package can be released (test/importer.sh), and can prove claims
   of its own that rest on the package's (slow/importer_claims.sh, which is run by hand).
-- That a million keys or holders take seconds, and not hours (test/scale.stet). The figures above
-  were measured by hand.
+- That a million keys or holders take seconds, and not hours, even if they all wait
+  (test/scale.stet). The figures above were measured by hand.
 
 tests/model.tests also compares every edit and report with a slow model, for demands that are Ints,
-floats and Sets. That includes exactly which edits make a report due at once, which is only tested.
+floats and Sets, and with a room for the first two. That includes exactly which edits make a report
+due at once, and that keys are equally urgent by default, which are only tested.
