@@ -50,8 +50,33 @@ END
   stet prove --thorough || { echo "not proved for $1, $2, $3 and $4"; status=1; }
 }
 
+# With a room, a held key may wait instead.
+prove_with_room() {
+  cat > src/main.stet <<'END'
+import shared/interest { Registry, Room }
+
+pub type Sensors = Registry<Text, Text, Int, Int, Room>
+
+fn fastest(rates: [Int]) -> Int { rates.max() else 0 }
+
+pub fn watch(edit sensors: Sensors, holder: Text, key: Text, rate: Int, now: MonotonicTime) {
+  claim sensors.supplied.has(key) != sensors.is_waiting(key)
+  claim if sensors.room is some(room) { sensors.supplied.size <= room }
+  claim if sensors.is_waiting(key) { sensors.room == sensors.supplied.size }
+
+  sensors.declare(holder, key, rate)
+  _ = sensors.report(now)
+}
+
+fn main() { _ = Sensors.new(fastest, room: 100) }
+END
+
+  stet prove --thorough || { echo "not proved with a room"; status=1; }
+}
+
 status=0
 prove_for Text Text Int Int 'demands.max() else 0'
 prove_for Int Int F64 '(F64, Int)' '(demands.sum(), demands.size)'
 prove_for '(Int, Int)' Sensor Watch 'List<Watch>' 'copy demands'
+prove_with_room
 exit $status
