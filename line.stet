@@ -105,7 +105,6 @@ pub fn Line.pop_first(edit self) -> K? {
 
   claim if result is some(key) { (old self).place(key) is some(front) and @is_behind(front) }
 
-  proof @by_rank.size_counts_entries()
   key = copy (try @by_rank.first()).value
   @remove(key)
   key

@@ -24,17 +24,6 @@ fn update_lingers<H: Key + Ordered + Copy + Owned, K: Key + Copy + Owned, D: Cop
   }
 
   for key in touched {
-    invariant every other: K {
-      lingering.get(other)
-        == if not touched.has(other) or _rest.has(other) or line.has(other) {
-          (old lingering).get(other)
-        } else if demands.is_held(other) {
-          none
-        } else {
-          some((old lingering).get(other) else deadline)
-        }
-    }
-
     if line.has(key) { continue }
     if demands.is_held(key) { lingering.cancel(key) } else { lingering.add(key, deadline) }
   }
