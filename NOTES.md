@@ -1,7 +1,11 @@
 # Notes
 
 ## Open questions about the spec
-None.
+- What if I lower the room below the number of running keys that are held? The surplus can't all be
+  given back without stopping a held key, which SPEC.md and rule 5 forbid. So for now those keys go
+  on running, and the supplier stays over its room until enough of them are let go (rule 12).
+  Refusing the call wouldn't settle it, since a lingering key can be declared again before the
+  report.
 
 ## Rules that must always hold
 1. A key's combined demand is what I'd get by combining its current holders' demands afresh.
@@ -11,9 +15,10 @@ None.
    linger and resets no wait.
 4. A key's starts and stops strictly alternate, beginning with a start, and it only changes while
    it's running.
-5. A key with a holder is never stopped, however urgent a newcomer is.
+5. A key with a holder is never stopped, however urgent a newcomer is, and however small the room.
 6. An unwanted key lingers for the whole of its time, and the first report after that stops it. If I
-   gave a room, a linger may end early for a key that needs its room, earliest deadline first.
+   gave a room, a linger may end early for a key that needs its room, or because I lowered the room,
+   earliest deadline first.
 7. Nothing that one holder does alters another's demands, and replacing my list leaves me with
    exactly that list.
 8. A report's stops come first, early ones included.
@@ -22,16 +27,20 @@ None.
 10. A holder that has gone leaves no entry behind, and nor does a key once it's stopped, or
     dropped from the line.
 11. Any time that the registry names for my next report is the deadline of a key that's lingering.
-12. The supplier never runs more keys than its room, even partway through a report's notices.
+12. No start takes the supplier over its room, even partway through a report's notices. It's only
+    over if I set a room below what was running. A report leaves it over only if every running key is
+    held, and then it starts nothing.
 13. Room is never wasted. After a report, a key waits only if all the room is taken by held keys,
-    and no more lingers were cut short than its starts needed.
+    and no more lingers were cut short than its starts and the room needed.
 14. Keys start in the line's order: the more urgent first, and among equals, the one that has waited
     through more reports.
+15. Changing the room alters nobody's demands, and a key that goes on waiting keeps its place.
+16. A room that's changed and changed back between two reports starts no key and ends no linger.
 
 ## Other rules
 - A report is due at once if, since the last one, an edit has changed a demand on a key that's now
   held, running or waiting. That's so even if a later edit undid it, and whatever deadlines there
-  are.
+  are. The same goes for a change of the room, even one that I then changed back.
 - Declaring the very demand that a holder already has does nothing, and makes no report due. One
   that's only `==` to it, such as -0.0 for 0.0 or a Set in another order, takes its place. An
   `is_identical` that's written by hand is trusted, and is its author's responsibility.
@@ -41,7 +50,7 @@ None.
 - The combining and urgency functions have no way to fail, and `declare` doesn't call them. If one
   panics, so does the report.
 - An urgency can be any Int, and the greater is the more urgent. Without a room, the urgency
-  function is never called.
+  function is never called, except by the report that empties the line after I lift the limit.
 - Time may go backward from one report to the next. Each lingering key keeps the deadline that it
   was given.
 - A key that was never started doesn't linger.
