@@ -40,7 +40,7 @@ pub Unlimited is Limit {
 pub type Notice<C> = start(C) | change(before: C, after: C) | stop
 
 // When the next report is due. `at` holds the earliest deadline of a lingering key, and `idle`
-// means that nothing is due until a demand changes.
+// means that nothing is due until a demand or the room changes.
 pub type NextReport = at_once | at(MonotonicTime) | idle
 
 // H names a holder, and K is a key. D is one holder's demand on a key, and C is what a key's
@@ -60,6 +60,8 @@ pub type Registry<H: Key + Ordered + Copy + Owned, K: Key + Copy + Owned, D: Com
   // The held, supplied or waiting keys whose demands have changed since the last report. The next
   // report needn't combine any others, unless it starts them.
   touched: Set<K>,
+  // Whether the room has changed since the last report, even if it was then changed back.
+  has_new_room: Bool,
 }
   claim every key: K {
     if @lingering.get(key) is not none { @supplied.has(key) }
@@ -138,6 +140,7 @@ pub fn Registry.new(
     lingering: Deadlines.new(),
     line: Line.new(),
     touched: Set(),
+    has_new_room: false,
   }
 }
 
@@ -206,6 +209,14 @@ pub fn Registry.withdraw_all(edit self, holder: H) {
   @replace(holder, Map())
 }
 
+// Sets the room that the next report goes by. A held key is never stopped, so if more of those are
+// running than fit, the supplier stays over its room until enough of them are let go.
+pub fn Registry.set_room(edit self, room: R) {
+  if room.most_keys() == @room?.most_keys() { return }
+  @room = room
+  @has_new_room = true
+}
+
 pub fn Registry.demand(self, holder: H, key: K) -> read D? { @demands.get(holder, key) }
 
 // Returns the keys that a holder has a demand on, in no particular order.
@@ -240,8 +251,8 @@ pub fn Registry.waiting(self) -> List<K> {
   @line.keys()
 }
 
-// Returns when a report may next have something to do. If a demand on a held, supplied or waiting
-// key has changed since the last report, that's at once, whatever the deadlines.
+// Returns when a report may next have something to do. If the room, or a demand on a held, supplied
+// or waiting key, has changed since the last report, that's at once, whatever the deadlines.
 pub fn Registry.next_report_at(self) -> NextReport {
   // Any time that it names is the deadline of a key that's running, and that nobody wants.
   claim if result is :at(time) {
@@ -250,7 +261,7 @@ pub fn Registry.next_report_at(self) -> NextReport {
     }
   }
 
-  if not @touched.is_empty() { return :at_once }
+  if @has_new_room or not @touched.is_empty() { return :at_once }
   if @lingering.earliest() is some(deadline) { :at(deadline) } else { :idle }
 }
 
@@ -258,7 +269,7 @@ pub fn Registry.next_report_at(self) -> NextReport {
 // heard. Stops come first, so that a supplier with limited room frees it before it needs more.
 //
 // A key that this report is the first to find unwanted lingers until `now + linger`, unless a
-// held key needs its room before then.
+// held key needs its room before then, or the room is lowered.
 pub fn Registry.report(edit self, now: MonotonicTime) -> Map<K, Notice<C>> {
   // Starts and stops alternate, and the notices are all that changes what's supplied.
   claim every key: K {
@@ -362,6 +373,7 @@ pub fn Registry.report(edit self, now: MonotonicTime) -> Map<K, Notice<C>> {
 
   // Lingers are canceled before any key is stopped, so that a key that's held again survives.
   touched = replace(edit @touched, Set())
+  @has_new_room = false
   update_lingers(edit @lingering, touched, @demands, @line, now + @linger)
 
   // With a room, a key only starts by way of the line, so that it can't pass those that wait.

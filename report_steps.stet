@@ -104,8 +104,8 @@ fn update_line<H: Key + Ordered + Copy + Owned, K: Key + Copy + Owned, D: Copy +
   }
 }
 
-// Stops the lingering keys whose time is up, and then as many more as it takes to make room for
-// those that are waiting, earliest deadline first. Returns the stops.
+// Stops the lingering keys whose time is up, and then as many more as it takes for the rest and
+// those that are waiting to fit the room, earliest deadline first. Returns the stops.
 fn end_lingers<K: Key + Copy + Owned, C: Copy + Owned>(
   edit lingering: Deadlines<K>,
   edit supplied: Map<K, C>,

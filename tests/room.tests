@@ -224,3 +224,111 @@ test "with an urgency function and no room, nothing waits" {
     == List.filled_by(1000, key => (key, Notice.start(key % 7)))
   expect registry.waiting_count() == 0 and registry.waiting().is_empty()
 }
+
+test "more room starts as many waiting keys as fit, in the line's order" {
+  var registry = full_of(["a", "b"])
+  line_up(edit registry, [("c", 1), ("d", 1), ("e", 1)])
+  registry.set_room(4)
+  expect registry.next_report_at() is :at_once and registry.waiting() == ["c", "d", "e"]
+  expect heard(edit registry, 1s) == [("c", :start(1)), ("d", :start(1))]
+  expect registry.waiting() == ["e"] and registry.room == 4 and registry.next_report_at() is :idle
+}
+
+test "new room goes to the most urgent key, even one that's declared after the call" {
+  var registry = urgent_by_rate()
+  line_up(edit registry, [("b", 5), ("c", 2)])
+  registry.set_room(2)
+  registry.declare("d", "d", 9)
+  expect heard(edit registry, 1s) == [("d", :start(9))] and registry.waiting() == ["b", "c"]
+}
+
+// Returns a full registry in which "a", "b" and "c" linger until 40s, 50s and 55s, and "d" is held.
+fn three_lingering() -> Sensors {
+  var registry = full_of(["a", "b", "c", "d"])
+  for (key, elapsed) in [("a", 10s), ("b", 20s), ("c", 25s)] {
+    registry.withdraw(key, key)
+    expect heard(edit registry, elapsed).is_empty()
+  }
+
+  registry
+}
+
+test "less room cuts the earliest lingers short, and no more than it must" {
+  var registry = three_lingering()
+  registry.set_room(2)
+  expect heard(edit registry, 26s) == [("a", :stop), ("b", :stop)]
+  expect registry.lingers_until("c") == at(55s) and registry.next_report_at() == :at(at(55s))
+}
+
+test "one report gives room back, and makes room for a newcomer" {
+  var registry = three_lingering()
+  is_declared_first = each(true, false)
+  if is_declared_first { registry.declare("e", "e", 1) }
+  registry.set_room(3)
+  if not is_declared_first { registry.declare("e", "e", 1) }
+  expect heard(edit registry, 26s) == [("a", :stop), ("b", :stop), ("e", :start(1))]
+  expect registry.lingers_until("c") == at(55s)
+}
+
+test "a key that's held again after the room is lowered isn't given back" {
+  var registry = three_lingering()
+  registry.set_room(2)
+  registry.declare("a", "a", 1)
+  expect heard(edit registry, 26s) == [("b", :stop), ("c", :stop)]
+  expect registry.next_report_at() is :idle
+}
+
+test "a linger whose time is up counts toward the surplus" {
+  var registry = three_lingering()
+  registry.set_room(3)
+  expect heard(edit registry, 40s) == [("a", :stop)] and registry.next_report_at() == :at(at(50s))
+}
+
+test "setting the room that's already there makes no report due" {
+  var registry = three_lingering()
+  registry.set_room(4)
+  expect registry.next_report_at() == :at(at(40s))
+}
+
+test "a room that's lowered and put back ends no linger" {
+  var registry = three_lingering()
+  registry.set_room(2)
+  registry.set_room(4)
+  expect registry.next_report_at() is :at_once
+  expect heard(edit registry, 26s).is_empty() and registry.next_report_at() == :at(at(40s))
+}
+
+test "a room that's raised and put back starts no key" {
+  var registry = full_of(["a"])
+  line_up(edit registry, [("b", 1), ("c", 1)])
+  registry.set_room(3)
+  registry.set_room(1)
+  expect heard(edit registry, 1s).is_empty() and registry.waiting() == ["b", "c"]
+}
+
+test "held keys outlast a room that's too small, and the surplus goes back as they're let go" {
+  var registry = full_of(["a", "b", "c"])
+  line_up(edit registry, [("d", 1)])
+  registry.set_room(1)
+  registry.declare("a", "a", 2)
+  expect heard(edit registry, 1s) == [("a", :change(1, 2))]
+  expect registry.room == 1 and registry.supplied.size == 3 and registry.next_report_at() is :idle
+  for key in ["a", "b"] {
+    registry.withdraw(key, key)
+    expect heard(edit registry, 2s) == [(key, :stop)] and registry.waiting() == ["d"]
+  }
+
+  registry.withdraw("c", "c")
+  expect heard(edit registry, 3s) == [("c", :stop), ("d", :start(1))]
+}
+
+test "keys that are held again after the call outlast the room too" {
+  var registry = three_lingering()
+  registry.set_room(2)
+  for key in ["a", "b"] { registry.declare(key, key, 1) }
+  expect heard(edit registry, 26s) == [("c", :stop)] and registry.next_report_at() is :idle
+
+  // Once the rest fit, a key lingers as usual.
+  for key in ["a", "b"] { registry.withdraw(key, key) }
+  expect heard(edit registry, 27s) is [(_, :stop)] and registry.next_report_at() == :at(at(57s))
+}
