@@ -209,10 +209,11 @@ pub fn Registry.withdraw_all(edit self, holder: H) {
   @replace(holder, Map())
 }
 
-// Sets the room that the next report goes by. A held key is never stopped, so if more of those are
-// running than fit, the supplier stays over its room until enough of them are let go.
-pub fn Registry.set_room(edit self, room: R) {
-  if room.most_keys() == @room?.most_keys() { return }
+// Sets the room that the next report goes by, or lifts the limit if that's none. A held key is
+// never stopped, so if more of those are running than fit, the supplier stays over its room until
+// enough of them are let go.
+pub fn Registry.set_room(edit self, room: R?) {
+  if room?.most_keys() == @room?.most_keys() { return }
   @room = room
   @has_new_room = true
 }
@@ -376,9 +377,11 @@ pub fn Registry.report(edit self, now: MonotonicTime) -> Map<K, Notice<C>> {
   @has_new_room = false
   update_lingers(edit @lingering, touched, @demands, @line, now + @linger)
 
-  // With a room, a key only starts by way of the line, so that it can't pass those that wait.
+  // With a room, a key only starts by way of the line, so that it can't pass those that wait. The
+  // same goes for a line that's left from before the limit was lifted.
   room = @room?.most_keys()
-  if room is not none {
+  has_line = room is not none or @line.size() > 0
+  if has_line {
     update_line(edit @line, touched, @demands, @supplied, @combine, @urgency)
   }
 
@@ -387,8 +390,8 @@ pub fn Registry.report(edit self, now: MonotonicTime) -> Map<K, Notice<C>> {
   prove if notices.size > 0 { notices.has(notices.key_at(0)) }
   prove was_due or (notices.size == 0 and @supplied.size == old @supplied.size)
   supply_touched(edit @supplied, edit notices, touched, @demands, @line, @combine)
-  if room is some(most) {
-    start_waiting(edit @line, edit @supplied, edit notices, most, @demands, @combine)
+  if has_line {
+    start_waiting(edit @line, edit @supplied, edit notices, room, @demands, @combine)
   }
 
   notices

@@ -242,11 +242,11 @@ fn start_waiting<H: Key + Ordered + Copy + Owned, K: Key + Copy + Owned, D: Copy
   edit line: Line<K>,
   edit supplied: Map<K, C>,
   edit notices: Map<K, Notice<C>>,
-  room: Room,
+  room: Room?,
   demands: Demands<H, K, D>,
   combine: fn([D]) -> C,
 ) {
-  proved require has_stops_first(notices) and supplied.size <= room
+  proved require has_stops_first(notices)
   proved require every key: K {
     if line.has(key) {
       demands.is_held(key) and not supplied.has(key) and not notices.has(key)
@@ -255,7 +255,8 @@ fn start_waiting<H: Key + Ordered + Copy + Owned, K: Key + Copy + Owned, D: Copy
 
   claim has_stops_first(notices)
   claim notices.size - (old notices).size == supplied.size - (old supplied).size
-  claim supplied.size == min(room, (old supplied).size + (old line).size())
+  claim line.size() == 0 or is_full(room, supplied.size)
+  claim if room is some(most) { supplied.size <= most or identical(line, old line) }
   claim supplied.size + line.size() == (old supplied).size + (old line).size()
   claim every key: K {
     if (old line).place(key) is some(place) and not line.has(key) {
@@ -277,9 +278,10 @@ fn start_waiting<H: Key + Ordered + Copy + Owned, K: Key + Copy + Owned, D: Copy
     }
   }
 
-  while supplied.size < room {
+  while not is_full(room, supplied.size) {
     decreases line.size()
-    invariant has_stops_first(notices) and supplied.size <= room
+    invariant has_stops_first(notices)
+    invariant if room is some(most) { supplied.size <= most or identical(line, old line) }
     invariant notices.size - (old notices).size == supplied.size - (old supplied).size
     invariant supplied.size + line.size() == (old supplied).size + (old line).size()
     invariant every other: K {
@@ -308,6 +310,8 @@ fn start_waiting<H: Key + Ordered + Copy + Owned, K: Key + Copy + Owned, D: Copy
     notices[key] = :start(wanted)
   }
 }
+
+fn is_full(room: Room?, running: Size) -> Bool { room is some(most) and running >= most }
 
 // Records that a key is supplied as it's wanted, and returns the notice that this takes, if any.
 fn supply<K: Key + Copy + Owned, C: Comparable + Copy + Owned>(

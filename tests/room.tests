@@ -332,3 +332,44 @@ test "keys that are held again after the call outlast the room too" {
   for key in ["a", "b"] { registry.withdraw(key, key) }
   expect heard(edit registry, 27s) is [(_, :stop)] and registry.next_report_at() == :at(at(57s))
 }
+
+test "the limit can be lifted, and set again" {
+  var registry = full_of(["a"])
+  line_up(edit registry, [("b", 1), ("c", 1)])
+  registry.set_room(none)
+  expect registry.next_report_at() is :at_once
+  expect heard(edit registry, 1s) == [("b", :start(1)), ("c", :start(1))]
+  expect registry.room is none and registry.waiting_count() == 0
+  registry.set_room(3)
+  registry.declare("d", "d", 1)
+  expect heard(edit registry, 2s).is_empty() and registry.waiting() == ["d"]
+}
+
+test "the report that lifts the limit takes in edits to the line, and keeps to its order" {
+  var registry = urgent_by_rate()
+  line_up(edit registry, [("b", 5), ("c", 4), ("d", 3)])
+  registry.withdraw("c", "c")
+  registry.set_room(none)
+  registry.declare("e", "e", 1)
+  registry.declare("d", "d", 9)
+  registry.withdraw("a", "a")
+  expect heard(edit registry, 1s) == [("d", :start(9)), ("b", :start(5)), ("e", :start(1))]
+  expect registry.waiting_count() == 0 and registry.lingers_until("a") == at(31s)
+}
+
+test "a registry that began with no limit can be given one" {
+  var registry = Sensors.new(fastest, linger: 30s)
+  registry.set_room(none)
+  expect registry.next_report_at() is :idle
+  for key in ["a", "b"] { registry.declare(key, key, 1) }
+  expect heard(edit registry, 0s).size == 2
+  registry.set_room(1)
+  registry.withdraw("a", "a")
+  expect heard(edit registry, 1s) == [("a", :stop)]
+}
+
+test "a registry that can't have a room has no limit to lift" {
+  var registry = Registry<Text, Text, Int, Int>.new(fastest)
+  registry.set_room(none)
+  expect registry.next_report_at() is :idle
+}
