@@ -13,7 +13,7 @@ type Sensor = Int where 0 <= it < keys
 type Seconds = Int where 0 <= it <= 4
 type SmallRoom = Int where 1 <= it <= keys
 
-// Picks one of the demands that a test offers.
+// Picks one of the demands or the rooms that a test offers.
 type Choice = Int where 0 <= it < choices
 
 // The clock mostly goes forward, but a caller can pass any time.
@@ -24,6 +24,7 @@ type Step =
   | withdraw(Holder, Sensor)
   | replace(Holder, List<(Sensor, Choice)>)
   | withdraw_all(Holder)
+  | set_room(Choice)
   | report(Tick)
 
 // The model tells values apart by how they print, so that it shares no code with the registry.
@@ -40,11 +41,12 @@ type Model<D: Comparable + Shown + Copy + Owned, C: Comparable + Shown + Copy + 
   offered: [D; choices],
   combine: fn([D]) -> C,
   linger: Duration,
-  room: Int,
+  room: Room?,
   urgency: fn(C) -> Int,
   // No two choices are the very same demand, so these show which edits change something.
   demands: Map<(Int, Int), Choice> = Map(),
   edited_keys: Set<Int> = Set(),
+  is_room_edited: Bool = false,
   supplied: Map<Int, C> = Map(),
   unwanted_since: Map<Int, MonotonicTime> = Map(),
   line: List<Int> = [],
@@ -76,8 +78,17 @@ fn Model.replace(edit self, holder: Int, list: [(Sensor, Choice)]) {
   }
 }
 
+fn Model.set_room(edit self, room: Room?) {
+  if room != @room { @is_room_edited = true }
+  @room = room
+}
+
+// With no limit, there's room for every key.
+fn Model.most_keys(self) -> Int { @room else keys }
+
 // An edit calls for a report at once, unless its key came and went between two reports.
 fn Model.next_report_at(self) -> NextReport {
+  if @is_room_edited { return :at_once }
   for key in @edited_keys {
     if @combined(key) is not none or @supplied.has(key) or @line.has(key) { return :at_once }
   }
@@ -104,18 +115,23 @@ fn Model.report(edit self, now: MonotonicTime, chosen: [Int]) -> Map<Int, Notice
     }
   }
 
+  while @supplied.size > @most_keys() and @first_to_give_way(chosen) is some(key) {
+    notices[key] = :stop
+    @stop(key)
+  }
+
   line.sort_by(((key, wanted)) => {
     (-@urgency(wanted), -(@reports_waited.get(key) else 0), chosen.find(key) else keys)
   })
 
   @line = []
   for (key, wanted) in line {
-    if @supplied.size == @room and @first_to_give_way(chosen) is some(other) {
+    if @supplied.size == @most_keys() and @first_to_give_way(chosen) is some(other) {
       notices[other] = :stop
       @stop(other)
     }
 
-    if @supplied.size < @room {
+    if @supplied.size < @most_keys() {
       notices[key] = :start(wanted)
       @supplied[key] = wanted
     } else {
@@ -125,6 +141,7 @@ fn Model.report(edit self, now: MonotonicTime, chosen: [Int]) -> Map<Int, Notice
 
   @reports_waited = Map.of(@line, key => (key, (@reports_waited.get(key) else 0) + 1))
   @edited_keys = Set()
+  @is_room_edited = false
   notices
 }
 
@@ -139,12 +156,13 @@ fn Model.stop(edit self, key: Int) {
 }
 
 // Acts on a report as a supplier would, and objects to any notice that's out of turn, or that it
-// has no room for.
+// has no room for. If it's already over its room, it only objects to a start that doesn't fit.
 fn hear<C: Equal + Shown + Copy + Owned>(
   edit running: Map<Int, C>,
   room: Int,
   notices: Map<Int, Notice<C>>,
 ) {
+  was_over = running.size > room
   var is_past_stops = false
   for key, notice in notices {
     match notice {
@@ -156,7 +174,7 @@ fn hear<C: Equal + Shown + Copy + Owned>(
       :stop => expect running.swap_remove(key) is not none and not is_past_stops
     }
 
-    expect running.size <= room
+    expect running.size <= room or (was_over and notice is not :start(_))
     if notice is not :stop { is_past_stops = true }
   }
 }
@@ -168,7 +186,7 @@ fn expect_same_entries<T: Shown + Copy>(found: Map<Int, T>, expected: Map<Int, T
 
 fn Model.expect_same<D, C, R: Limit + Plain>(self, registry: Registry<Int, Int, D, C, R>) {
   expect_same_entries(registry.supplied, @supplied)
-  expect registry.next_report_at() == @next_report_at()
+  expect registry.next_report_at() == @next_report_at() and registry.room?.most_keys() == @room
   expect registry.waiting() == @line and registry.waiting_count() == @line.size
   for key in 0..keys {
     expect registry.is_waiting(key) == @line.has(key)
@@ -198,9 +216,10 @@ fn compare<D: Comparable + Shown + Copy + Owned, C: Comparable + Shown + Copy + 
   steps: [Step],
   limit: R = Unlimited {},
   take urgency: fn(C) -> Int = all_equal,
+  later_rooms: [R?] = [],
 ) {
   var registry = Registry<Int, Int, D, C, R>.new(combine, linger, room: limit, urgency: urgency)
-  room: Int = limit.most_keys() else keys
+  room = limit.most_keys()
   var model = Model<D, C> { offered, combine, linger, room, urgency }, running = Map<Int, C>()
   var now = MonotonicTime.distant_past() + 24h
   for step in steps {
@@ -222,6 +241,12 @@ fn compare<D: Comparable + Shown + Copy + Owned, C: Comparable + Shown + Copy + 
         registry.withdraw_all(holder)
         model.replace(holder, [])
       }
+      :set_room(choice) => {
+        // A test that offers no other rooms sets the one that it began with.
+        later: R? = if later_rooms.is_empty() { limit } else { later_rooms[choice] }
+        registry.set_room(later)
+        model.set_room(later?.most_keys())
+      }
       :report(tick) => {
         now += Duration.from_seconds(tick)
         next = registry.next_report_at()
@@ -230,7 +255,7 @@ fn compare<D: Comparable + Shown + Copy + Owned, C: Comparable + Shown + Copy + 
         notices = registry.report(now)
         expect_same_entries(notices, model.report(now, notices.keys() + registry.waiting()))
         expect is_due or (notices.is_empty() and model.unwanted_since == was_unwanted_since)
-        hear(edit running, room, notices)
+        hear(edit running, model.most_keys(), notices)
         expect_same_entries(running, registry.supplied)
       }
     }
@@ -271,6 +296,19 @@ fn compare_with_room(rule: Rule, linger: Duration, room: Room, is_urgent: Bool, 
   }
 }
 
+fn compare_with_changing_room(rule: Rule, linger: Duration, first: Room, steps: [Step]) {
+  later_rooms: [Room?; choices] = [1, 2, 3, none]
+  compare(
+    [1, 2, 3, 4],
+    combine_rates(_, rule),
+    linger,
+    steps,
+    limit: first,
+    urgency: uneven_urgency,
+    later_rooms: later_rooms,
+  )
+}
+
 // The period tells the two zeros apart, and can change while the total stays a NaN.
 fn period_and_total(rates: [F64]) -> (F64, F64) { (1.0 / rates[0], rates.sum()) }
 
@@ -305,6 +343,15 @@ test "it agrees when there's a room" (
   steps: List<Step>,
 ) {
   compare_with_room(rule, Duration.from_seconds(linger), room, is_urgent, steps)
+}
+
+test "it agrees when the room changes" (
+  rule: Rule,
+  linger: Seconds,
+  first: SmallRoom,
+  steps: List<Step>,
+) {
+  compare_with_changing_room(rule, Duration.from_seconds(linger), first, steps)
 }
 
 test "it agrees on floats, with both zeros and a NaN" (linger: Seconds, steps: List<Step>) {
@@ -346,6 +393,17 @@ test "it agrees over a long run of Sets" { compare_sets(each(0s, 4s), long_run()
 
 test "it agrees over a long run in which keys often wait" {
   compare_with_room(each(Rule.all), each(0s, 4s), each(1, 2, 3), each(true, false), long_run())
+}
+
+test "it agrees over a long run in which the room changes often, or now and then" {
+  gap = each(3, 20)
+  var rng = random.new(11), steps = List<Step>()
+  for step in long_run() {
+    if rng.below(gap) == 0 { steps.push(:set_room(rng.below(choices))) }
+    steps.push(step)
+  }
+
+  compare_with_changing_room(each(Rule.all), each(0s, 4s), 2, steps)
 }
 
 // The two zeros have opposite periods.
