@@ -102,6 +102,42 @@ fn many_early_stops(now: MonotonicTime) {
   expect_count("running keys", registry.supplied.size, size)
 }
 
+fn a_room_that_keeps_growing(now: MonotonicTime) {
+  var registry = RatesWithRoom.new(fastest, linger: 30s, room: 1), lone_starts = 0
+  for key in 0..size { registry.declare(key, key, 1) }
+  expect_count("starts", registry.report(now).size, 1)
+  for room in 2..=100_001 {
+    registry.set_room(room)
+    if registry.report(now).into_list() is [(_, :start(1))] { lone_starts += 1 }
+  }
+
+  expect_count("reports with just a start", lone_starts, 100_000)
+  expect_count("waiting keys", registry.waiting_count(), 899_999)
+  registry.set_room(none)
+  expect_count("starts with no limit", registry.report(now).size, 899_999)
+}
+
+// Half of the keys linger, and the room ends up far too small for the other half.
+fn a_room_that_keeps_shrinking(now: MonotonicTime) {
+  var registry = RatesWithRoom.new(fastest, linger: 30s), lone_stops = 0
+  for key in 0..size { registry.declare(key % 2, key, 1) }
+  expect_count("starts", registry.report(now).size, size)
+  registry.withdraw_all(1)
+  for n in 1..=100_000 {
+    registry.set_room(size - n)
+    if registry.report(now).into_list() is [(_, :stop)] { lone_stops += 1 }
+  }
+
+  registry.set_room(1)
+  expect_count("the other lingers", registry.report(now).size, size / 2 - 100_000)
+  for n in 0..100_000 {
+    registry.withdraw(0, 2 * n)
+    if registry.report(now).into_list() is [(_, :stop)] { lone_stops += 1 }
+  }
+
+  expect_count("reports with just a stop", lone_stops, 200_000)
+}
+
 fn timed<E>(name: Str, run: fn(MonotonicTime) fails E) fails E {
   began = Clock.monotonic()
   run(began)
@@ -115,4 +151,6 @@ fn main() {
   timed("a long line", a_long_line)
   timed("a line that keeps changing", a_line_that_keeps_changing)
   timed("many early stops", many_early_stops)
+  timed("a room that keeps growing", a_room_that_keeps_growing)
+  timed("a room that keeps shrinking", a_room_that_keeps_shrinking)
 }
