@@ -71,10 +71,17 @@ pub type Registry<H: Key + Ordered + Copy + Owned, K: Key + Copy + Owned, D: Com
   }
   claim every key: K { not (@line.has(key) and @supplied.has(key)) }
 
-  // The room is never exceeded, and keys only wait if it's full and nothing lingers.
-  claim if @room?.most_keys() is some(room) { @supplied.size <= room }
-  claim @line.size() == 0
-    or (@room?.most_keys() == @supplied.size and every key: K { @lingering.get(key) is none })
+  // Once a report has taken in the room, keys only wait if it's full. Nothing lingers while they
+  // do, or while it's exceeded.
+  claim @has_new_room or @line.size() == 0 or has_none_free(@room?.most_keys(), @supplied.size)
+  claim if not @has_new_room and is_exceeded(@room?.most_keys(), @supplied.size + @line.size()) {
+    every key: K { @lingering.get(key) is none }
+  }
+
+  // A registry that can't have a room never has a new one, so nothing ever waits there.
+  claim if @has_new_room {
+    any limit: R { limit.most_keys() is not none }
+  }
 
   // A key that hasn't been touched is as the last report left it.
   claim every key: K {
@@ -107,10 +114,10 @@ pub type Registry<H: Key + Ordered + Copy + Owned, K: Key + Copy + Owned, D: Com
       and identical(@lingering, old @lingering)
       and identical(@line, old @line)
   }
+  claim every pub method except [set_room] { identical(@room, old @room) }
   claim every pub method {
     identical(@combine, old @combine)
       and @linger == old @linger
-      and identical(@room, old @room)
       and identical(@urgency, old @urgency)
   }
 
@@ -213,6 +220,13 @@ pub fn Registry.withdraw_all(edit self, holder: H) {
 // never stopped, so if more of those are running than fit, the supplier stays over its room until
 // enough of them are let go.
 pub fn Registry.set_room(edit self, room: R?) {
+  claim identical(@demands, old @demands)
+  claim if room?.most_keys() == (old @room)?.most_keys() {
+    identical(self, old self)
+  } else {
+    identical(@room, room) and @next_report_at() is :at_once
+  }
+
   if room?.most_keys() == @room?.most_keys() { return }
   @room = room
   @has_new_room = true
@@ -312,9 +326,17 @@ pub fn Registry.report(edit self, now: MonotonicTime) -> Map<K, Notice<C>> {
 
   // A key waits only if all the room is taken by held keys.
   claim @waiting_count() == 0
-    or (@room?.most_keys() == @supplied.size and every key: K {
+    or (has_none_free(@room?.most_keys(), @supplied.size) and every key: K {
       if @supplied.has(key) { @demands.is_held(key) }
     })
+
+  // The supplier is only left over its room if it was over already. Then every running key is held,
+  // and none was started.
+  claim if is_exceeded(@room?.most_keys(), @supplied.size) {
+    @supplied.size <= old @supplied.size and every key: K {
+      if @supplied.has(key) { @demands.is_held(key) and (old @supplied).has(key) }
+    }
+  }
 
   // A waiting key's urgency is that of its present demand. It keeps its ticket, and a newcomer gets
   // a later one.
@@ -361,7 +383,7 @@ pub fn Registry.report(edit self, now: MonotonicTime) -> Map<K, Notice<C>> {
         result.get(key) is some(:stop)
       } else if result.has(key) {
         result.get(key) is some(:stop)
-          and @room?.most_keys() == @supplied.size
+          and has_none_free(@room?.most_keys(), @supplied.size)
           and is_earliest(@lingering, deadline)
       } else {
         @lingers_until(key) == deadline
@@ -439,6 +461,9 @@ pub spec fn has_stops_first<K: Key + Copy, C: Copy>(notices: Map<K, Notice<C>>) 
     }
   }
 }
+
+spec fn has_none_free(room: Room?, keys: Int) -> Bool { room is some(most) and keys >= most }
+spec fn is_exceeded(room: Room?, keys: Int) -> Bool { room is some(most) and keys > most }
 
 // Whether no lingering key has a deadline before `time`.
 spec fn is_earliest<K: Key + Copy + Owned>(lingering: Deadlines<K>, time: MonotonicTime) -> Bool {

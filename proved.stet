@@ -32,15 +32,16 @@ pub fn combined_demand_is_fresh<D: Comparable + Copy + Owned, C: Comparable + Co
   proof_only(identical(found, fresh))
 }
 
-pub type Step<D> =
+pub type Step<D, R> =
   | declare(Int, Int, D)
   | withdraw(Int, Int)
   | replace(Int, Map<Int, D>)
   | withdraw_all(Int)
+  | set_room(R?)
 
 inline fn take_steps<D: Comparable + Copy + Owned, C: Comparable + Copy + Owned, R: Limit + Plain>(
   edit registry: Registry<Int, Int, D, C, R>,
-  steps: [Step<D>],
+  steps: [Step<D, R>],
 ) {
   for step in steps {
     match step {
@@ -48,17 +49,18 @@ inline fn take_steps<D: Comparable + Copy + Owned, C: Comparable + Copy + Owned,
       :withdraw(holder, key) => registry.withdraw(holder, key)
       :replace(holder, demands) => registry.replace(holder, demands)
       :withdraw_all(holder) => registry.withdraw_all(holder)
+      :set_room(room) => registry.set_room(room)
     }
   }
 }
 
 // Whatever happens between two reports, if a key's demands end up as they were, then the second
 // report says of it just what it would have said anyway. That's nothing, or a stop that was due.
-// With a room, other keys can also bring about its start if it waits, or its stop if it lingers.
+// With a room, it may also be started if it waits, or stopped early if it lingers.
 pub fn passing_interest_produces_nothing<D: Comparable + Copy + Owned, C: Comparable + Copy + Owned, R: Limit + Plain>(
   edit registry: Registry<Int, Int, D, C, R>,
   first: MonotonicTime,
-  steps: [Step<D>],
+  steps: [Step<D, R>],
   second: MonotonicTime,
   key: Int,
 ) -> ProofOnly<Bool> {
@@ -83,10 +85,10 @@ pub fn passing_interest_produces_nothing<D: Comparable + Copy + Owned, C: Compar
       if before.lingers_until(key) is some(deadline) and deadline <= second {
         notices.get(key) is some(:stop)
       } else if notices.get(key) is some(notice) {
-        registry.room?.most_keys() is not none and match notice {
-          :start(_) => before.is_waiting(key)
+        match notice {
+          :start(_) => before.room?.most_keys() is not none and before.is_waiting(key)
           :change(_, _) => false
-          :stop => before.lingers_until(key) is not none
+          :stop => registry.room?.most_keys() is not none and before.lingers_until(key) is not none
         }
       } else {
         registry.lingers_until(key) == before.lingers_until(key)
@@ -96,12 +98,12 @@ pub fn passing_interest_produces_nothing<D: Comparable + Copy + Owned, C: Compar
   )
 }
 
-// Whatever happens between two reports, if the same keys end up held, then the second report starts
-// no key, ends no linger before its time, and resets no wait.
+// Whatever happens between two reports, if the same keys end up held and the room ends up as it
+// was, then the second report starts no key, ends no linger before its time, and resets no wait.
 pub fn passing_interest_takes_no_room<D: Comparable + Copy + Owned, C: Comparable + Copy + Owned, R: Limit + Plain>(
   edit registry: Registry<Int, Int, D, C, R>,
   first: MonotonicTime,
-  steps: [Step<D>],
+  steps: [Step<D, R>],
   second: MonotonicTime,
   key: Int,
 ) -> ProofOnly<Bool> {
@@ -110,7 +112,7 @@ pub fn passing_interest_takes_no_room<D: Comparable + Copy + Owned, C: Comparabl
   _ = registry.report(first)
   before = copy registry
   take_steps(edit registry, steps)
-  spec is_as_it_was = every other: Int {
+  spec is_as_it_was = registry.room?.most_keys() == before.room?.most_keys() and every other: Int {
     registry.demands.is_held(other) == before.demands.is_held(other)
   }
 
@@ -140,7 +142,8 @@ pub fn passing_interest_takes_no_room<D: Comparable + Copy + Owned, C: Comparabl
   )
 }
 
-// A supplier that acts on a report's notices one by one is within its room after each of them.
+// A supplier that acts on a report's notices one by one is within its room after each start. If it
+// was within its room to begin with, then it is after every notice.
 pub fn room_is_never_exceeded<D: Comparable + Copy + Owned, C: Comparable + Copy + Owned, R: Limit + Plain>(
   edit registry: Registry<Int, Int, D, C, R>,
   now: MonotonicTime,
@@ -149,9 +152,10 @@ pub fn room_is_never_exceeded<D: Comparable + Copy + Owned, C: Comparable + Copy
 
   room = registry.room?.most_keys() else return proof_only(true)
   var running = copy registry.supplied
+  was_within = running.size <= room
   notices = registry.report(now).entry_list()
   for at, notice in notices {
-    invariant running.size <= room
+    invariant if was_within { running.size <= room }
     invariant every key: Int {
       if running.has(key) and not registry.supplied.has(key) {
         any later in at..notices.size {
@@ -166,7 +170,9 @@ pub fn room_is_never_exceeded<D: Comparable + Copy + Owned, C: Comparable + Copy
     }
 
     proof sizes_follow_keys(running, registry.supplied)
-    if running.size > room { return proof_only(false) }
+    if running.size > room and (was_within or notice.value is :start(_)) {
+      return proof_only(false)
+    }
   }
 
   proof_only(true)

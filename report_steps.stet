@@ -255,8 +255,13 @@ fn start_waiting<H: Key + Ordered + Copy + Owned, K: Key + Copy + Owned, D: Copy
 
   claim has_stops_first(notices)
   claim notices.size - (old notices).size == supplied.size - (old supplied).size
-  claim line.size() == 0 or is_full(room, supplied.size)
-  claim if room is some(most) { supplied.size <= most or identical(line, old line) }
+  claim line.size() == 0 or has_none_free(room, supplied.size)
+  claim if has_none_free(room, (old supplied).size) {
+    identical(line, old line)
+  } else {
+    not is_exceeded(room, supplied.size)
+  }
+
   claim supplied.size + line.size() == (old supplied).size + (old line).size()
   claim every key: K {
     if (old line).place(key) is some(place) and not line.has(key) {
@@ -281,7 +286,12 @@ fn start_waiting<H: Key + Ordered + Copy + Owned, K: Key + Copy + Owned, D: Copy
   while not is_full(room, supplied.size) {
     decreases line.size()
     invariant has_stops_first(notices)
-    invariant if room is some(most) { supplied.size <= most or identical(line, old line) }
+    invariant if has_none_free(room, (old supplied).size) {
+      identical(line, old line)
+    } else {
+      not is_exceeded(room, supplied.size)
+    }
+
     invariant notices.size - (old notices).size == supplied.size - (old supplied).size
     invariant supplied.size + line.size() == (old supplied).size + (old line).size()
     invariant every other: K {
