@@ -44,13 +44,20 @@ pub fn hear(edit sensors: Sensors, now: MonotonicTime) -> Map<$2, interest.Notic
   sensors.report(now)
 }
 
+// Such a registry can't be given a room, so nothing waits in it, even between reports.
+pub fn lift_limit(edit sensors: Sensors) {
+  claim identical(sensors, old sensors) and sensors.waiting_count() == 0
+
+  sensors.set_room(none)
+}
+
 fn main() { _ = Sensors.new(combine) }
 END
 
   stet prove --thorough || { echo "not proved for $1, $2, $3 and $4"; status=1; }
 }
 
-# With a room, a held key may wait instead.
+# With a room, a held key may wait instead. A supplier that's within its room stays so.
 prove_with_room() {
   cat > src/main.stet <<'END'
 import shared/interest { Registry, Room }
@@ -60,11 +67,23 @@ pub type Sensors = Registry<Text, Text, Int, Int, Room>
 fn fastest(rates: [Int]) -> Int { rates.max() else 0 }
 
 pub fn watch(edit sensors: Sensors, holder: Text, key: Text, rate: Int, now: MonotonicTime) {
+  require if sensors.room is some(room) { sensors.supplied.size <= room }
+
   claim sensors.supplied.has(key) != sensors.is_waiting(key)
   claim if sensors.room is some(room) { sensors.supplied.size <= room }
   claim if sensors.is_waiting(key) { sensors.room == sensors.supplied.size }
 
   sensors.declare(holder, key, rate)
+  _ = sensors.report(now)
+}
+
+// However small the room, it costs no holder a key that was running.
+pub fn give_back(edit sensors: Sensors, room: Room, holder: Text, key: Text, now: MonotonicTime) {
+  require sensors.supplied.has(key) and sensors.demand(holder, key) is not none
+
+  claim sensors.supplied.has(key) and sensors.supplied.size <= max(room, old sensors.supplied.size)
+
+  sensors.set_room(room)
   _ = sensors.report(now)
 }
 
