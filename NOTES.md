@@ -28,8 +28,8 @@
     dropped from the line.
 11. Any time that the registry names for my next report is the deadline of a key that's lingering.
 12. No start takes the supplier over its room, even partway through a report's notices. It's only
-    over if I set a room below what was running. A report leaves it over only if every running key is
-    held, and then it starts nothing.
+    over if I set a room below what was running. A report leaves it over only if every running key
+    is held, and then it starts nothing.
 13. Room is never wasted. After a report, a key waits only if all the room is taken by held keys,
     and no more lingers were cut short than its starts and the room needed.
 14. Keys start in the line's order: the more urgent first, and among equals, the one that has waited

@@ -41,8 +41,9 @@ demo/main.stet is a longer example, with fields, rates and a key that lingers.
 | `withdraw(holder, key)` | Removes that demand, if there is one. |
 | `replace(holder, demands)` | Makes a Map the holder's whole list. |
 | `withdraw_all(holder)` | Removes all of a holder's demands. |
+| `set_room(room)` | [Changes the room](#changing-the-room), or lifts the limit if it's `none`. |
 | `report(now)` | Returns at most one notice for each key, with stops first, and takes them as heard. |
-| `next_report_at()` | When to report next: `:at_once` if a demand has changed, else `:at(time)` for the earliest stop, else `:idle`. |
+| `next_report_at()` | When to report next: `:at_once` if a demand or the room has changed, else `:at(time)` for the earliest stop, else `:idle`. |
 | `combined(key)` | The key's combined demand right now, or none if nobody holds it. |
 | `supplied` | A Map of the running keys, each with its last reported demand. Replay it to a supplier that reconnects. |
 | `lingers_until(key)` | When an unwanted key is due to stop, as of the last report. |
@@ -81,14 +82,14 @@ nothing could tell the two values apart:
   or for Urls that may have come from `any_url` or `net.any_plaintext`.
 
 **Lingering.** The first report that finds a running key unwanted begins its linger, and the first
-report at or after `now + linger` stops it, unless a held key needs its room sooner. Until then it
-keeps its last demand. If a report finds it held again, there's no stop or start, and only a change
-if the demand differs. To shut down, withdraw every holder and call
+report at or after `now + linger` stops it, unless its room is needed sooner. Until then it keeps
+its last demand. If a report finds it held again, there's no stop or start, and only a change if the
+demand differs. To shut down, withdraw every holder and call
 `report(MonotonicTime.distant_future())`.
 
 **When to report.** This loop tells the supplier all that's due. Call it with the present time after
 your edits, and again when the time that it returns has come. If it returns none, nothing is due
-until a demand changes.
+until a demand or the room changes.
 
 ```stet
 fn catch_up(edit registry: Registry<Text, Text, Int, Int>, now: MonotonicTime) -> MonotonicTime? {
@@ -140,11 +141,21 @@ fn main() {
   // Rain would linger, but air needs its room. Prints "rain: stop" and "air: start(1)".
   sensors.withdraw("dashboard", "rain")
   tell(edit sensors)
+
+  // The supplier grants more room. Prints "snow: start(5)".
+  sensors.set_room(3)
+  sensors.declare("dashboard", "snow", 5)
+  tell(edit sensors)
+
+  // It asks for that back, so air can't linger. Prints "air: stop".
+  sensors.set_room(2)
+  sensors.withdraw("dashboard", "air")
+  tell(edit sensors)
 }
 ```
 
 With a room, two rules bend: a held key may wait instead of being supplied, and a linger may end
-early for a key that needs its room.
+early, for a key that needs its room or because the room was lowered.
 
 **The line.** A report first begins, cancels and ends lingers. Then it takes the held keys that
 aren't running. The one with the greater urgency goes first, judged by its combined demand at this
@@ -159,24 +170,47 @@ withdrawn and declared again between two reports. A report that finds it unheld 
 notice and no linger, and after that it would wait afresh. Waiting never makes a report due, but an
 edit that changes a waiting key's demands makes one due at once.
 
+### Changing the room
+
+`set_room(4)` sets a new room, whether or not there was one, and `set_room(none)` lifts the limit.
+The registry's type has to have `Room`, and a room below 1 is refused, as it is by `new`. The call
+tells the supplier nothing, but `room` reads the new value and a report is due at once. Setting the
+room that's already there does nothing. That report goes by the last room that you set, and takes in
+all of your other edits, from before the call or after it.
+
+- With more room, or no limit, it starts as many waiting keys as fit, in the line's order.
+- With less, it cuts lingers short, earliest deadline first, and no more of them than it must.
+
+**A held key is never stopped, even to fit the room.** If more held keys are running than the new
+room allows, the supplier stays over it, and `supplied.size` is greater than `room` after the
+report. Until they fit, nothing starts, and a key that a report finds unwanted is stopped with no
+linger. Being over makes no report due. To give the room back sooner, withdraw the demands that you
+can spare.
+
 ## What's proved
 
 - A key's combined demand is exactly your function's result for its current holders' demands.
 - After a report, every held key is supplied at its combined demand, or at one that's `==` to it,
   unless it waits for room. It gets a notice only if that wasn't so already, and none if it waits. A
-  held key is never stopped. Without a room, nothing waits.
+  held key is never stopped. A report with no limit leaves nothing waiting.
 - Only a key that isn't running is started, and only a running one is changed or stopped. Nothing
   else alters which keys are running, so starts and stops alternate.
 - A report's stops come before its starts and changes.
 - If a key's demands are the very same at two reports, then whatever happened between them, the
   second says nothing of it, apart from a stop that was due anyway. With a room, it may also be
   started if it was waiting, or stopped early if it was lingering.
-- If the same keys are held at two reports, then whatever happened between them, the second starts
-  no key, ends no linger early and resets no wait.
+- If the same keys are held at two reports, and the room is the same, then whatever happened between
+  them, the second starts no key, ends no linger early and resets no wait. That includes a room that
+  was changed and changed back.
 - An unwanted key is stopped by the first report at or after its deadline. An earlier one only stops
-  it if that report ends with the room full, and with no earlier deadline still lingering. So no
-  more lingers are cut short than the starts need.
-- A supplier that acts on a report's notices in order is within its room after each of them.
+  it if that report ends with no room free, and with no earlier deadline still lingering. So no more
+  lingers are cut short than the starts and the room need.
+- A supplier that acts on a report's notices in order is within its room after each start. If it was
+  within its room before the report, then it is after every notice. A report only leaves it over if
+  every running key is held.
+- `set_room` alters no demand, running key, deadline or place in the line. It makes a report due at
+  once, unless the room is the same, and then it changes nothing at all. No other call alters the
+  room.
 - After a report, a key waits only if it's held and all the room is taken by held keys.
 - No key starts while one that's more urgent, or as urgent and longer in the line, is left waiting.
   `waiting()` lists just the waiting keys, in that order. A key keeps its seniority for as long as
@@ -209,13 +243,14 @@ an `is_identical` that you write yourself.
 - That the compiler refuses the types whose sameness can't be known (test/lookalikes.sh).
 - That the loop above works as it stands, and that the compiler refuses to take the answer of
   `next_report_at()` for a time or an optional time (test/next_report.sh).
-- That the example with a room works as it stands, and that a room below 1 is refused
-  (test/room.sh).
+- That the example with a room works as it stands, and that `new` and `set_room` refuse a room below
+  1 (test/room.sh).
 - That a program which imports the package can be released (test/importer.sh), and can prove claims
   of its own that rest on the package's (slow/importer_claims.sh, which is run by hand).
-- That a million keys or holders take seconds, and not hours, even if they all wait
-  (test/scale.stet). The figures above were measured by hand.
+- That a million keys or holders take seconds, and not hours, even if they all wait or the room
+  keeps changing (test/scale.stet). The figures above were measured by hand.
 
 tests/model.tests also compares every edit and report with a slow model, for demands that are Ints,
-floats and Sets, and with a room for the first two. That includes exactly which edits make a report
-due at once, and that keys are equally urgent by default, which are only tested.
+floats and Sets, with a room for the first two, and with a room that changes for Ints. That includes
+exactly which edits make a report due at once, and that keys are equally urgent by default, which
+are only tested.
