@@ -189,36 +189,9 @@ can spare.
 
 ## What's proved
 
+**Demands**
+
 - A key's combined demand is exactly your function's result for its current holders' demands.
-- After a report, every held key is supplied at its combined demand, or at one that's `==` to it,
-  unless it waits for room. It gets a notice only if that wasn't so already, and none if it waits. A
-  held key is never stopped. A report with no limit leaves nothing waiting.
-- Only a key that isn't running is started, and only a running one is changed or stopped. Nothing
-  else alters which keys are running, so starts and stops alternate.
-- A report's stops come before its starts and changes.
-- If a key's demands are the very same at two reports, then whatever happened between them, the
-  second says nothing of it, apart from a stop that was due anyway. With a room, it may also be
-  started if it was waiting, or stopped early if it was lingering.
-- If the same keys are held at two reports, and the room is the same, then whatever happened between
-  them, the second starts no key, ends no linger early and resets no wait. That includes a room that
-  was changed and changed back.
-- An unwanted key is stopped by the first report at or after its deadline. An earlier one only stops
-  it if that report ends with no room free, and with no earlier deadline still lingering. So no more
-  lingers are cut short than the starts and the room need.
-- A supplier that acts on a report's notices in order is within its room after each start. If it was
-  within its room before the report, then it is after every notice. A report only leaves it over if
-  every running key is held.
-- `set_room` alters no demand, running key, deadline or place in the line. It makes a report due at
-  once, unless the room is the same, and then it changes nothing at all. No other call alters the
-  room.
-- After a report, a key waits only if it's held and all the room is taken by held keys.
-- No key starts while one that's more urgent, or as urgent and longer in the line, is left waiting.
-  `waiting()` lists just the waiting keys, in that order. A key keeps its seniority for as long as
-  it waits, and only a report alters the line.
-- Any time that `next_report_at()` names is the deadline of a running key that nobody holds.
-- A report before that time, or while the answer is idle, has nothing to say, and begins or ends no
-  linger or wait. Straight after a report, the answer is never at once. It's idle, or a time that's
-  later than the report's, and a report at that time stops a key.
 - `declare`, `withdraw`, `replace` and `withdraw_all` leave the holder with just the demands that
   they describe, and alter nobody else's. A `declare` of the demand that's already there, or a
   `withdraw` of one that isn't, changes nothing at all.
@@ -226,11 +199,55 @@ can spare.
 - No lookup in the package's own indexes can fail. `stet add` still counts some as guards, since
   your release doesn't repeat these proofs.
 
-**Where the proofs stop.** They cover any combining and urgency functions that return, with any room
-or none. Their holders and keys are Ints, and their demands are Ints, floats (with NaN and both
-zeros), and a record of a Set and a float, each combined into its own type. The claims about a
-single call are also proved for the demo's types, whose holders and keys are Text, and which have no
-room. Other types run the same code, but have no proof of their own.
+**Reports**
+
+- After a report, every held key is running or waiting for room. With no limit, none waits.
+- A held key that's running is then supplied at its combined demand, or at one that's `==` to it.
+  It gets a notice only if that wasn't so already. A waiting key gets no notice.
+- A held key is never stopped.
+- Only a key that isn't running is started, and only a running one is changed or stopped. Nothing
+  else alters which keys are running, so starts and stops alternate.
+- A report's stops come before its starts and changes.
+- An unwanted key's deadline is `linger` after the report that finds it unwanted. The first report
+  at or after that time stops it. With no limit, no earlier report does.
+- If a key's demands are the very same at two reports, the second says nothing of it, whatever
+  happened in between. There are three exceptions: its linger ran out, its linger was cut short for
+  room, or it was waiting and now has room to start.
+- If the held keys and the room are the same at two reports, the second starts no key, cuts no
+  linger short and resets no wait. That's so even if they were changed and changed back in between.
+
+**When to report**
+
+- Any time that `next_report_at()` names is the deadline of a running key that nobody holds.
+- A report before that time, or while the answer is `:idle`, has nothing to say. It begins or ends
+  no linger or wait.
+- Straight after a report, the answer is `:idle` or a later time, and a report at that time stops a
+  key.
+
+**The room**
+
+- A supplier that acts on a report's notices in order is within its room after each start. If it was
+  within its room before the report, then it is after every notice. A report only leaves it over if
+  every running key is held.
+- After a report, a key waits only if it's held and all the room is taken by held keys.
+- A report only cuts lingers short if it ends with no room free, so it cuts no more than it must.
+  The earliest deadlines go first.
+- No key starts while one that's more urgent, or as urgent and longer in the line, is left waiting.
+  `waiting()` lists just the waiting keys, in that order.
+- A waiting key never loses credit for the time that it has waited. Only a report alters the line.
+- `set_room` alters no demand, running key, deadline or place in the line. It makes a report due at
+  once, unless the room is the same, and then it changes nothing at all. No other call alters the
+  room.
+
+**Where the proofs stop.** The rules on the room are proved for the limit and the urgencies that the
+registry works with. It's only tested that the limit is the number that you gave, and that a key's
+urgency is your function's answer for its combined demand.
+
+The proofs cover any combining and urgency functions that return, with any room or none. They're for
+holders and keys that are Ints, and for three kinds of demand, each combined into its own type:
+Ints, floats (with NaN and both zeros), and a record of a Set and a float. What each of the demo's
+calls does is also proved for its types, whose holders and keys are Text, and which have no room.
+Other types run the same code, but have no proof of their own.
 
 The test for sameness is proved exact for those three kinds of demand, for a Map of floats, and for
 a sample record with a List, an array, a tuple, an optional, a variant and a Frozen. Nothing checks
