@@ -2,24 +2,27 @@
 
 import sorted { SortedMap }
 
+// A deadline, and a ticket that sets a key apart from the others that have it.
+type Rank = (MonotonicTime, Int)
+
 pub type Deadlines<K: Key + Copy + Owned> {
-  by_key: Map<K, MonotonicTime>,
-  // No set is empty, so the first entry is always a real deadline.
-  by_time: SortedMap<MonotonicTime, Set<K>>,
+  by_key: Map<K, Rank>,
+  by_rank: SortedMap<Rank, K>,
+  next_ticket: Int,
 }
-  claim @by_time.is_valid()
-  claim every entry in @by_time.entries() { entry.value.size > 0 }
-  claim every key: K, deadline: MonotonicTime {
-    (@by_key.get(key) == deadline) == (@by_time.get(deadline) is some(keys) and keys.has(key))
+  claim @by_rank.is_valid()
+  claim every key: K {
+    if @by_key.get(key) is some(rank) { @by_rank.get(rank) == key and rank.1 < @next_ticket }
   }
+  claim every entry in @by_rank.entries() { @by_key.get(entry.value) == entry.key }
 
 pub fn Deadlines.new() -> Deadlines<K> {
   claim every key: K { result.get(key) is none }
 
-  Deadlines { by_key: Map(), by_time: SortedMap.new() }
+  Deadlines { by_key: Map(), by_rank: SortedMap.new(), next_ticket: 0 }
 }
 
-pub fn Deadlines.get(self, key: K) -> MonotonicTime? { try @by_key.get(key) }
+pub fn Deadlines.get(self, key: K) -> MonotonicTime? { @by_key.get(key)?.0 }
 
 pub spec fn Deadlines.size(self) -> Int { @by_key.size }
 
@@ -33,8 +36,8 @@ pub fn Deadlines.earliest(self) -> MonotonicTime? {
   }
 
   // Without this step, an importer's search for that key runs out (slow/importer_claims.sh).
-  prove if @by_time.first() is some(entry) { @get(entry.value.key_at(0)) == entry.key }
-  @by_time.first()?.key
+  prove if @by_rank.first() is some(entry) { @get(entry.value) == entry.key.0 }
+  (try @by_rank.first()).key.0
 }
 
 // Gives a key a deadline, unless it already has one.
@@ -43,8 +46,10 @@ pub fn Deadlines.add(edit self, key: K, deadline: MonotonicTime) {
   claim every other: K { other == key or @get(other) == (old self).get(other) }
 
   if @by_key.has(key) { return }
-  @by_key[key] = deadline
-  @by_time.get_or_insert(deadline, Set()).add(key)
+  rank = (deadline, @next_ticket)
+  @next_ticket += 1
+  @by_key[key] = rank
+  _ = @by_rank.put(rank, key)
 }
 
 pub fn Deadlines.cancel(edit self, key: K) {
@@ -52,10 +57,8 @@ pub fn Deadlines.cancel(edit self, key: K) {
   claim (old self).get(key) is none or @size() < (old self).size()
   claim every other: K { other == key or @get(other) == (old self).get(other) }
 
-  deadline = @by_key.swap_remove(key) else return
-  edit keys = @by_time.get(deadline) else never
-  keys.swap_remove(key)
-  if keys.is_empty() { _ = @by_time.remove(deadline) }
+  rank = @by_key.swap_remove(key) else return
+  _ = @by_rank.remove(rank)
 }
 
 // Removes and returns a key that has the earliest deadline, if that's at or before `now`.
@@ -78,9 +81,9 @@ pub fn Deadlines.pop_due(edit self, now: MonotonicTime) -> K? {
     }
   }
 
-  first = try @by_time.first()
-  if first.key > now { return none }
-  key = copy first.value.key_at(0)
+  first = try @by_rank.first()
+  if first.key.0 > now { return none }
+  key = copy first.value
   @cancel(key)
   key
 }
