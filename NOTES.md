@@ -36,6 +36,8 @@
     through more reports.
 15. Changing the room alters nobody's demands, and a key that goes on waiting keeps its place.
 16. A room that's changed and changed back between two reports starts no key and ends no linger.
+17. Memory follows the most that the table has held at once. Demands that have gone, and lingers
+    that were canceled, don't pile up.
 
 ## Other rules
 - A report is due at once if, since the last one, an edit has changed a demand on a key that's now

@@ -107,8 +107,10 @@ fn catch_up(edit registry: Registry<Text, Text, Int, Int>, now: MonotonicTime) -
 
 **Cost.** A report combines only the keys whose demands have changed and those that it starts, each
 from all of its demands, and never scans the table or the line. With a million keys or holders, a
-call takes a few microseconds for each demand that it involves. A million keys, each with its own
-holder, take about 450 MB, whether they run or wait.
+call takes a few microseconds for each demand that it involves.
+
+**Memory** follows the most that the table has held at once, however much has passed through it. A
+million keys, each with its own holder, take about 450 MB, whether they run or wait.
 
 ## Limited room
 
@@ -266,6 +268,8 @@ an `is_identical` that you write yourself.
   of its own that rest on the package's (slow/importer_claims.sh, which is run by hand).
 - That a million keys or holders take seconds, and not hours, even if they all wait or the room
   keeps changing (test/scale.stet). The figures above were measured by hand.
+- That demands which have gone, and lingers that were canceled, don't pile up in memory
+  (tests/memory.tests and test/memory.stet).
 
 tests/model.tests also compares every edit and report with a slow model, for demands that are Ints,
 floats and Sets, with a room for the first two, and with a room that changes for Ints. That includes

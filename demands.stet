@@ -2,17 +2,32 @@
 
 import sorted { SortedMap }
 
+// One key's demands, or one holder's keys. A collection keeps the memory of entries that it has
+// lost, so this notes the most that it has had since it was last shrunk.
+type Group<T> { members: T, peak: Size = 0 }
+
+// Takes the size that a removal has left, and returns whether to shrink the group now. That waits
+// until three quarters have gone, so those removals pay for it.
+fn Group.should_shrink(edit self, size: Size) -> Bool {
+  @peak = max(@peak, size)
+  if size >= @peak / 4 { return false }
+  @peak = size
+  true
+}
+
 // Neither map keeps an empty entry, so a key or a holder that has gone costs no memory.
 pub type Demands<H: Key + Ordered + Copy + Owned, K: Key + Copy + Owned, D: Copy + Owned> {
   // Holders are sorted so that the order of a key's demands doesn't depend on who came first.
-  by_key: Map<K, SortedMap<H, D>>,
-  by_holder: Map<H, Set<K>>,
+  by_key: Map<K, Group<SortedMap<H, D>>>,
+  by_holder: Map<H, Group<Set<K>>>,
 }
-  claim every _, holders in @by_key { holders.is_valid() and holders.entries().size > 0 }
-  claim every _, keys in @by_holder { keys.size > 0 }
+  claim every _, holders in @by_key {
+    holders.members.is_valid() and holders.members.entries().size > 0
+  }
+  claim every _, keys in @by_holder { keys.members.size > 0 }
   claim every holder: H, key: K {
-    (@by_key.get(key) is some(holders) and holders.has(holder))
-      == (@by_holder.get(holder) is some(keys) and keys.has(key))
+    (@by_key.get(key) is some(holders) and holders.members.has(holder))
+      == (@by_holder.get(holder) is some(keys) and keys.members.has(key))
   }
 
 pub fn Demands.new() -> Demands<H, K, D> {
@@ -23,20 +38,23 @@ pub fn Demands.new() -> Demands<H, K, D> {
 
 pub fn Demands.get(self, holder: H, key: K) -> read D? {
   holders = try @by_key.get(key)
-  holders.get(holder)
+  holders.members.get(holder)
 }
 
 pub fn Demands.is_held(self, key: K) -> Bool {
   claim result == any holder: H { @get(holder, key) is not none }
 
-  prove if @by_key.get(key) is some(holders) { @get(holders.entries()[0].key, key) is not none }
+  prove if @by_key.get(key) is some(holders) {
+    @get(holders.members.entries()[0].key, key) is not none
+  }
+
   @by_key.has(key)
 }
 
 // Combines the demands on a key in order of holder, or returns none if nobody holds it.
 pub fn Demands.combined<H, K, D, C: Owned>(self, key: K, combine: fn([D]) -> C) -> C? {
   holders = try @by_key.get(key)
-  combine(holders.values())
+  combine(holders.members.values())
 }
 
 pub fn Demands.holders_of(self, key: K) -> List<H> {
@@ -44,22 +62,22 @@ pub fn Demands.holders_of(self, key: K) -> List<H> {
   claim every i in 1..result.size { result[i - 1] < result[i] }
 
   holders = @by_key.get(key) else return []
-  holders.keys()
+  holders.members.keys()
 }
 
 pub fn Demands.keys_of(self, holder: H) -> List<K> {
   claim every key: K { result.has(key) == (@get(holder, key) is not none) }
 
   keys = @by_holder.get(holder) else return []
-  keys.keys()
+  keys.members.keys()
 }
 
 pub fn Demands.put(edit self, holder: H, key: K, take demand: D) {
   claim identical(@get(holder, key), some(old demand))
   claim @differs_only_at(old self, holder, key)
 
-  _ = @by_key.get_or_insert(key, SortedMap.new()).put(holder, demand)
-  @by_holder.get_or_insert(holder, Set()).add(key)
+  _ = @by_key.get_or_insert(key, Group { members: SortedMap.new() }).members.put(holder, demand)
+  @by_holder.get_or_insert(holder, Group { members: Set() }).members.add(key)
 }
 
 // Returns whether the holder had a demand on the key.
@@ -72,12 +90,22 @@ pub fn Demands.remove(edit self, holder: H, key: K) -> Bool {
   if @get(holder, key) is none { return false }
 
   edit holders = @by_key[key]
-  _ = holders.remove(holder)
-  if holders.is_empty() { @by_key.swap_remove(key) }
+  _ = holders.members.remove(holder)
+  if holders.members.is_empty() {
+    @by_key.swap_remove(key)
+  } else if holders.should_shrink(holders.members.size) {
+    // A SortedMap can't be shrunk in place, but a copy has no spare capacity.
+    holders.members = copy holders.members
+  }
 
   edit keys = @by_holder[holder]
-  keys.swap_remove(key)
-  if keys.is_empty() { @by_holder.swap_remove(holder) }
+  keys.members.swap_remove(key)
+  if keys.members.is_empty() {
+    @by_holder.swap_remove(holder)
+  } else if keys.should_shrink(keys.members.size) {
+    keys.members.shrink_to_fit()
+  }
+
   true
 }
 
@@ -98,7 +126,7 @@ pub spec fn Demands.differs_only_for(self, before: Demands<H, K, D>, holder: H) 
 
 pub spec fn Demands.listed(self, key: K) -> [D] {
   holders = @by_key.get(key) else return []
-  holders.entries().map(entry => entry.value)
+  holders.members.entries().map(entry => entry.value)
 }
 
 // A holder has an entry only while it has a demand. `is_held` says the same of a key.
@@ -107,7 +135,7 @@ pub proof fn Demands.departed_holder_has_no_entry(self, holder: H) {
 
   claim not @by_holder.has(holder)
 
-  if @by_holder.get(holder) is some(keys) { prove @get(holder, keys.key_at(0)) is not none }
+  if @by_holder.get(holder) is some(keys) { prove @get(holder, keys.members.key_at(0)) is not none }
 }
 
 // What's combined for a key depends only on who wants what, and not on how that came about.
@@ -116,21 +144,26 @@ pub proof fn Demands.history_is_ignored(self, other: Demands<H, K, D>, key: K) {
 
   claim @is_held(key) == other.is_held(key) and identical(@listed(key), other.listed(key))
 
-  if @by_key.get(key) is some(ours) { prove @get(ours.entries()[0].key, key) is not none }
+  if @by_key.get(key) is some(ours) { prove @get(ours.members.entries()[0].key, key) is not none }
   if other.by_key.get(key) is some(theirs) {
-    prove other.get(theirs.entries()[0].key, key) is not none
+    prove other.get(theirs.members.entries()[0].key, key) is not none
   }
 
   if @by_key.get(key) is some(ours) and other.by_key.get(key) is some(theirs) {
     // Both maps are sorted, and each has all of the other's entries.
-    ours.is_ascending_when_valid()
-    theirs.is_ascending_when_valid()
-    sorted.keys_are_ordered(sorted.keys_of(ours.entries()) + sorted.keys_of(theirs.entries()))
-    prove every entry in ours.entries() { identical(@get(entry.key, key), some(entry.value)) }
-    prove every entry in theirs.entries() {
+    ours.members.is_ascending_when_valid()
+    theirs.members.is_ascending_when_valid()
+    sorted.keys_are_ordered(
+      sorted.keys_of(ours.members.entries()) + sorted.keys_of(theirs.members.entries())
+    )
+    prove every entry in ours.members.entries() {
+      identical(@get(entry.key, key), some(entry.value))
+    }
+
+    prove every entry in theirs.members.entries() {
       identical(other.get(entry.key, key), some(entry.value))
     }
 
-    sorted.same_lookups_mean_same_entries(ours.entries(), theirs.entries())
+    sorted.same_lookups_mean_same_entries(ours.members.entries(), theirs.members.entries())
   }
 }

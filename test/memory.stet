@@ -62,6 +62,17 @@ fn most_lingers_are_canceled(began: MonotonicTime) -> Heard {
   heard
 }
 
+fn crowds_leave_one_holder(now: MonotonicTime) -> Heard {
+  var registry = Rates.new(fastest), heard = Heard {}
+  for key in 0..10_000 {
+    for holder in 0..300 { registry.declare(holder, key, 1) }
+    for holder in 1..300 { registry.withdraw(holder, key) }
+    heard.report(edit registry, now)
+  }
+
+  heard
+}
+
 // Takes the most memory that the run may use, and what the supplier should hear.
 fn expect_within(what: Str, memory: Int, expected: Heard, run: concurrent fn() -> Heard) {
   Console.print(what)
@@ -87,5 +98,9 @@ fn main() {
 
   expect_within("most lingers are canceled", 50 * megabyte, Heard { starts: 11_000 }, () => {
     most_lingers_are_canceled(now)
+  })
+
+  expect_within("crowds leave one holder", 15 * megabyte, Heard { starts: 10_000 }, () => {
+    crowds_leave_one_holder(now)
   })
 }
