@@ -48,3 +48,14 @@ sed -e 's/, Room>/>/' -e 's/, Room }/ }/' -e 's/room: 2, //' src/main.stet > edi
 mv edited src/main.stet
 if stet check > refusal 2>&1; then echo "a registry without Room was given one"; exit 1; fi
 grep -A 1 'error: type-mismatch:' refusal | grep -qF 'set_room(3)' || { cat refusal; exit 1; }
+
+# A grant of 0 converts to none, which mustn't be taken for no limit.
+expect_optional_refused() {
+  write_program "$1" "$2"
+  if stet check > refusal 2>&1; then echo "the rooms $1 and $2 compiled"; exit 1; fi
+  grep -A 1 'error: type-mismatch:' refusal | grep -qF "$3" || { cat refusal; exit 1; }
+}
+
+granted='Room.of(Env.args().size)'
+expect_optional_refused 2 "$granted" "set_room($granted)"
+expect_optional_refused "$granted" 3 "room: $granted"
