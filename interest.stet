@@ -115,6 +115,11 @@ pub type Registry<H: Key + Ordered + Copy + Owned, K: Key + Copy + Owned, D: Com
       and identical(@line, old @line)
   }
   claim every pub method except [set_room] { identical(@room, old @room) }
+
+  // No argument can take the limit away.
+  claim every pub method {
+    if old @room is not none { @room is not none }
+  }
   claim every pub method {
     identical(@combine, old @combine)
       and @linger == old @linger
