@@ -38,6 +38,7 @@
 16. A room that's changed and changed back between two reports starts no key and ends no linger.
 17. Memory follows the most that the table has held at once. Demands that have gone, and lingers
     that were canceled, don't pile up.
+18. The limit is only absent if I left it out or asked to lift it.
 
 ## Other rules
 - A report is due at once if, since the last one, an edit has changed a demand on a key that's now

@@ -36,12 +36,13 @@ demo/main.stet is a longer example, with fields, rates and a key that lingers.
 
 | Call | What it does |
 |-|-|
-| `new(combine, linger: 0s, room: none, urgency: …)` | Makes an empty registry. The last two are for [a supplier with limited room](#limited-room). |
+| `new(combine, linger: 0s, urgency: …)` | Makes an empty registry with no limit. `urgency` only matters if it gets one later. |
+| `with_room(combine, room, linger: 0s, urgency: …)` | Makes one for [a supplier with limited room](#limited-room). |
 | `declare(holder, key, demand)` | Sets a holder's demand on a key, in place of any that it had. |
 | `withdraw(holder, key)` | Removes that demand, if there is one. |
 | `replace(holder, demands)` | Makes a Map the holder's whole list. |
 | `withdraw_all(holder)` | Removes all of a holder's demands. |
-| `set_room(room)` | [Changes the room](#changing-the-room), or lifts the limit if it's `none`. |
+| `set_room(room)`, `lift_limit()` | [Changes the room](#changing-the-room), or lets any number of keys run. |
 | `report(now)` | Returns at most one notice for each key, with stops first, and takes them as heard. |
 | `next_report_at()` | When to report next: `:at_once` if a demand or the room has changed, else `:at(time)` for the earliest stop, else `:idle`. |
 | `combined(key)` | The key's combined demand right now, or none if nobody holds it. |
@@ -115,8 +116,8 @@ million keys, each with its own holder, take about 450 MB, whether they run or w
 ## Limited room
 
 A room is the most keys that may run at once, lingering ones included, and has to be at least 1. To
-give one, add `Room` as a fifth type. A registry without that type can't have a room, so its users
-can rely on every held key's being supplied.
+give one, add `Room` as a fifth type, and call `with_room` in place of `new`. A registry without that
+type can't have a room, so its users can rely on every held key's being supplied.
 
 ```stet
 import shared/interest { Registry, Room }
@@ -134,7 +135,7 @@ fn tell(edit sensors: Sensors) {
 }
 
 fn main() {
-  var sensors = Sensors.new(fastest, linger: 30s, room: 2, urgency: by_rate)
+  var sensors = Sensors.with_room(fastest, room: 2, linger: 30s, urgency: by_rate)
 
   // Prints "wind: start(10)", "rain: start(2)" and "air waits".
   sensors.replace("dashboard", Map.of_pairs([("air", 1), ("rain", 2), ("wind", 10)]))
@@ -174,14 +175,18 @@ edit that changes a waiting key's demands makes one due at once.
 
 ### Changing the room
 
-`set_room(4)` sets a new room, whether or not there was one, and `set_room(none)` lifts the limit.
-The registry's type has to have `Room`, and a room below 1 is refused, as it is by `new`. The call
-tells the supplier nothing, but `room` reads the new value and a report is due at once. Setting the
-room that's already there does nothing. That report goes by the last room that you set, and takes in
-all of your other edits, from before the call or after it.
+`set_room(4)` sets a new room, whether or not there was one, and `lift_limit()` lifts the limit. To
+set a room, the registry's type has to have `Room`. Neither call tells the supplier anything, but
+`room` reads the new value and a report is due at once. Setting the room that's already there does
+nothing, and nor does lifting a limit that isn't there. That report goes by the last room that you
+set, and takes in all of your other edits, from before the call or after it.
 
 - With more room, or no limit, it starts as many waiting keys as fit, in the line's order.
 - With less, it cuts lingers short, earliest deadline first, and no more of them than it must.
+
+`set_room` and `with_room` panic on a number below 1, and the compiler refuses an optional room. So
+if a supplier may grant 0, write `room = Room.of(granted) else { … }`, and say there what's to
+happen.
 
 **A held key is never stopped, even to fit the room.** If more held keys are running than the new
 room allows, the supplier stays over it, and `supplied.size` is greater than `room` after the
@@ -237,9 +242,9 @@ can spare.
 - No key starts while one that's more urgent, or as urgent and longer in the line, is left waiting.
   `waiting()` lists just the waiting keys, in that order.
 - A waiting key never loses credit for the time that it has waited. Only a report alters the line.
-- `set_room` alters no demand, running key, deadline or place in the line. It makes a report due at
-  once, unless the room is the same, and then it changes nothing at all. No other call alters the
-  room.
+- `set_room` and `lift_limit` alter no demand, running key, deadline or place in the line. They make
+  a report due at once, unless the room is the same, and then they change nothing at all.
+- No other call alters the room. A registry that was given one has one until `lift_limit` is called.
 
 **Where the proofs stop.** The rules on the room are proved for the limit and the urgencies that the
 registry works with. It's only tested that the limit is the number that you gave, and that a key's
@@ -262,8 +267,8 @@ an `is_identical` that you write yourself.
 - That the compiler refuses the types whose sameness can't be known (test/lookalikes.sh).
 - That the loop above works as it stands, and that the compiler refuses to take the answer of
   `next_report_at()` for a time or an optional time (test/next_report.sh).
-- That the example with a room works as it stands, and that `new` and `set_room` refuse a room below
-  1 (test/room.sh).
+- That the example with a room works as it stands, and that `with_room` and `set_room` refuse a room
+  that's below 1 or optional (test/room.sh).
 - That a program which imports the package can be released (test/importer.sh), and can prove claims
   of its own that rest on the package's (slow/importer_claims.sh, which is run by hand).
 - That a million keys or holders take seconds, and not hours, even if they all wait or the room

@@ -114,10 +114,10 @@ pub type Registry<H: Key + Ordered + Copy + Owned, K: Key + Copy + Owned, D: Com
       and identical(@lingering, old @lingering)
       and identical(@line, old @line)
   }
-  claim every pub method except [set_room] { identical(@room, old @room) }
+  claim every pub method except [set_room, lift_limit] { identical(@room, old @room) }
 
-  // No argument can take the limit away.
-  claim every pub method {
+  // No argument can take the limit away. Only asking for that does.
+  claim every pub method except [lift_limit] {
     if old @room is not none { @room is not none }
   }
   claim every pub method {
@@ -126,18 +126,19 @@ pub type Registry<H: Key + Ordered + Copy + Owned, K: Key + Copy + Owned, D: Com
       and identical(@urgency, old @urgency)
   }
 
+// Makes a registry with no limit on its room.
+//
 // `combine` is given all the demands on one key, in order of holder. There's always at least one.
 // `urgency` is given a key's combined demand, and the key with the greater answer gets room first.
 pub fn Registry.new(
   take combine: fn([D]) -> C,
   linger: Linger = 0s,
-  room: R? = none,
   take urgency: fn(C) -> Int = equally_urgent,
 ) -> Registry<H, K, D, C, R> {
   claim result.supplied.is_empty()
     and result.linger == linger
     and identical(result.combine, old combine)
-  claim identical(result.room, room)
+  claim result.room is none
     and identical(result.urgency, old urgency)
     and result.waiting_count() == 0
   claim every holder: H, key: K { result.demand(holder, key) is none }
@@ -145,7 +146,7 @@ pub fn Registry.new(
   Registry {
     combine,
     linger,
-    room,
+    room: none,
     urgency,
     demands: Demands.new(),
     supplied: Map(),
@@ -154,6 +155,27 @@ pub fn Registry.new(
     touched: Set(),
     has_new_room: false,
   }
+}
+
+// Makes a registry as `new` does, but with a limit. A room is never optional, here or in
+// `set_room`, since `Room.of(0)` is none and mustn't be taken for no limit.
+pub fn Registry.with_room(
+  take combine: fn([D]) -> C,
+  room: R,
+  linger: Linger = 0s,
+  take urgency: fn(C) -> Int = equally_urgent,
+) -> Registry<H, K, D, C, R> {
+  claim result.supplied.is_empty()
+    and result.linger == linger
+    and identical(result.combine, old combine)
+  claim identical(result.room, some(room))
+    and identical(result.urgency, old urgency)
+    and result.waiting_count() == 0
+  claim every holder: H, key: K { result.demand(holder, key) is none }
+
+  var registry = Registry<H, K, D, C, R>.new(combine, linger, urgency)
+  registry.room = room
+  registry
 }
 
 fn equally_urgent<C>(_demand: C) -> Int { 0 }
@@ -221,19 +243,32 @@ pub fn Registry.withdraw_all(edit self, holder: H) {
   @replace(holder, Map())
 }
 
-// Sets the room that the next report goes by, or lifts the limit if that's none. A held key is
-// never stopped, so if more of those are running than fit, the supplier stays over its room until
-// enough of them are let go.
-pub fn Registry.set_room(edit self, room: R?) {
+// Sets the room that the next report goes by. A held key is never stopped, so if more of those are
+// running than fit, the supplier stays over its room until enough of them are let go.
+pub fn Registry.set_room(edit self, room: R) {
   claim identical(@demands, old @demands)
-  claim if room?.most_keys() == (old @room)?.most_keys() {
+  claim if room.most_keys() == (old @room)?.most_keys() {
     identical(self, old self)
   } else {
-    identical(@room, room) and @next_report_at() is :at_once
+    identical(@room, some(room)) and @next_report_at() is :at_once
   }
 
-  if room?.most_keys() == @room?.most_keys() { return }
+  if room.most_keys() == @room?.most_keys() { return }
   @room = room
+  @has_new_room = true
+}
+
+// Lets any number of keys run, from the next report on.
+pub fn Registry.lift_limit(edit self) {
+  claim identical(@demands, old @demands)
+  claim if (old @room)?.most_keys() is none {
+    identical(self, old self)
+  } else {
+    @room is none and @next_report_at() is :at_once
+  }
+
+  if @room?.most_keys() is none { return }
+  @room = none
   @has_new_room = true
 }
 

@@ -37,7 +37,8 @@ pub type Step<D, R> =
   | withdraw(Int, Int)
   | replace(Int, Map<Int, D>)
   | withdraw_all(Int)
-  | set_room(R?)
+  | set_room(R)
+  | lift_limit
 
 inline fn take_steps<D: Comparable + Copy + Owned, C: Comparable + Copy + Owned, R: Limit + Plain>(
   edit registry: Registry<Int, Int, D, C, R>,
@@ -50,6 +51,7 @@ inline fn take_steps<D: Comparable + Copy + Owned, C: Comparable + Copy + Owned,
       :replace(holder, demands) => registry.replace(holder, demands)
       :withdraw_all(holder) => registry.withdraw_all(holder)
       :set_room(room) => registry.set_room(room)
+      :lift_limit => registry.lift_limit()
     }
   }
 }

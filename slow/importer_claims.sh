@@ -48,7 +48,7 @@ pub fn hear(edit sensors: Sensors, now: MonotonicTime) -> Map<$2, interest.Notic
 pub fn lift_limit(edit sensors: Sensors) {
   claim identical(sensors, old sensors) and sensors.waiting_count() == 0
 
-  sensors.set_room(none)
+  sensors.lift_limit()
 }
 
 fn main() { _ = Sensors.new(combine) }
@@ -87,7 +87,7 @@ pub fn give_back(edit sensors: Sensors, room: Room, holder: Text, key: Text, now
   _ = sensors.report(now)
 }
 
-fn main() { _ = Sensors.new(fastest, room: 100) }
+fn main() { _ = Sensors.with_room(fastest, room: 100) }
 END
 
   stet prove --thorough || { echo "not proved with a room"; status=1; }

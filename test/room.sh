@@ -1,6 +1,6 @@
 #!/bin/sh
 # Releases and runs README.md's example of a room as an importer would copy it, and checks that a
-# room below 1 is refused. A refusal can only be tested from outside.
+# room below 1, or an optional one, is refused. A refusal can only be tested from outside.
 set -eu
 
 package=$PWD
@@ -44,7 +44,8 @@ expect_only_runs_with one two three
 
 # A registry whose type lacks Room can't be given one later.
 write_program 2 3
-sed -e 's/, Room>/>/' -e 's/, Room }/ }/' -e 's/room: 2, //' src/main.stet > edited
+sed -e 's/, Room>/>/' -e 's/, Room }/ }/' -e 's/with_room(fastest, room: 2/new(fastest/' \
+  src/main.stet > edited
 mv edited src/main.stet
 if stet check > refusal 2>&1; then echo "a registry without Room was given one"; exit 1; fi
 grep -A 1 'error: type-mismatch:' refusal | grep -qF 'set_room(3)' || { cat refusal; exit 1; }
@@ -59,3 +60,12 @@ expect_optional_refused() {
 granted='Room.of(Env.args().size)'
 expect_optional_refused 2 "$granted" "set_room($granted)"
 expect_optional_refused "$granted" 3 "room: $granted"
+expect_optional_refused 2 none 'set_room(none)'
+expect_optional_refused none 3 'room: none'
+
+# Nor does `new` take one.
+write_program "$granted" 3
+sed 's/with_room(/new(/' src/main.stet > edited
+mv edited src/main.stet
+if stet check > refusal 2>&1; then echo "new was given an optional room"; exit 1; fi
+grep -A 1 'error: ' refusal | grep -qF "room: $granted" || { cat refusal; exit 1; }

@@ -55,7 +55,7 @@ fn many_small_reports(began: MonotonicTime) {
 }
 
 fn a_long_line(now: MonotonicTime) {
-  var registry = RatesWithRoom.new(fastest, linger: 30s, room: 1), handovers = 0
+  var registry = RatesWithRoom.with_room(fastest, room: 1, linger: 30s), handovers = 0
   for key in 0..size { registry.declare(key, key, 1) }
   expect_count("starts", registry.report(now).size, 1)
   expect_count("waiting keys", registry.waiting_count(), size - 1)
@@ -75,7 +75,7 @@ fn the_rate(rate: Int) -> Int { rate }
 
 // Each key has an urgency of its own, and each report moves one from anywhere to the front.
 fn a_line_that_keeps_changing(now: MonotonicTime) {
-  var registry = RatesWithRoom.new(fastest, room: 1, urgency: the_rate), notices = 0
+  var registry = RatesWithRoom.with_room(fastest, room: 1, urgency: the_rate), notices = 0
   for key in 0..size { registry.declare(key, key, scattered(key)) }
   expect_count("starts", registry.report(now).size, 1)
   for key in 0..100_000 {
@@ -89,7 +89,7 @@ fn a_line_that_keeps_changing(now: MonotonicTime) {
 
 // The room is full of lingering keys, and each newcomer displaces one.
 fn many_early_stops(now: MonotonicTime) {
-  var registry = RatesWithRoom.new(fastest, linger: 30s, room: size), notices = 0
+  var registry = RatesWithRoom.with_room(fastest, room: size, linger: 30s), notices = 0
   for key in 0..size { registry.declare(0, key, 1) }
   expect_count("starts", registry.report(now).size, size)
   registry.withdraw_all(0)
@@ -103,7 +103,7 @@ fn many_early_stops(now: MonotonicTime) {
 }
 
 fn a_room_that_keeps_growing(now: MonotonicTime) {
-  var registry = RatesWithRoom.new(fastest, linger: 30s, room: 1), lone_starts = 0
+  var registry = RatesWithRoom.with_room(fastest, room: 1, linger: 30s), lone_starts = 0
   for key in 0..size { registry.declare(key, key, 1) }
   expect_count("starts", registry.report(now).size, 1)
   for room in 2..=100_001 {
@@ -113,7 +113,7 @@ fn a_room_that_keeps_growing(now: MonotonicTime) {
 
   expect_count("reports with just a start", lone_starts, 100_000)
   expect_count("waiting keys", registry.waiting_count(), 899_999)
-  registry.set_room(none)
+  registry.lift_limit()
   expect_count("starts with no limit", registry.report(now).size, 899_999)
 }
 

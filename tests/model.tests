@@ -218,7 +218,7 @@ fn compare<D: Comparable + Shown + Copy + Owned, C: Comparable + Shown + Copy + 
   take urgency: fn(C) -> Int = all_equal,
   later_rooms: [R?] = [],
 ) {
-  var registry = Registry<Int, Int, D, C, R>.new(combine, linger, room: limit, urgency: urgency)
+  var registry = Registry<Int, Int, D, C, R>.with_room(combine, limit, linger, urgency)
   room = limit.most_keys()
   var model = Model<D, C> { offered, combine, linger, room, urgency }, running = Map<Int, C>()
   var now = MonotonicTime.distant_past() + 24h
@@ -244,7 +244,7 @@ fn compare<D: Comparable + Shown + Copy + Owned, C: Comparable + Shown + Copy + 
       :set_room(choice) => {
         // A test that offers no other rooms sets the one that it began with.
         later: R? = if later_rooms.is_empty() { limit } else { later_rooms[choice] }
-        registry.set_room(later)
+        if later is some(next) { registry.set_room(next) } else { registry.lift_limit() }
         model.set_room(later?.most_keys())
       }
       :report(tick) => {

@@ -16,7 +16,7 @@ fn heard(edit registry: Sensors, elapsed: Duration) -> List<(Text, Notice<Int>)>
 
 // Returns a registry whose room is just filled by `keys`, which are held and running at 1.
 fn full_of(keys: [Str], linger: Linger = 30s) -> Sensors {
-  var registry = Sensors.new(fastest, linger, room: keys.size)
+  var registry = Sensors.with_room(fastest, room: keys.size, linger)
   for key in keys { registry.declare(key, key, 1) }
   expect heard(edit registry, 0s).size == keys.size
   registry
@@ -169,7 +169,7 @@ test "an early stop comes before a change that was made earlier" {
 }
 
 test "a scrolling list stays within its room, and no row waits" {
-  var registry = Registry<Text, Int, Int, Int, Room>.new(fastest, linger: 30s, room: 100)
+  var registry = Registry<Text, Int, Int, Int, Room>.with_room(fastest, room: 100, linger: 30s)
   var starts = 0, stops = 0
   for second in 0..120 {
     var rows = Map<Int, Int>()
@@ -191,7 +191,7 @@ test "a scrolling list stays within its room, and no row waits" {
 // Returns a registry with room for one key, in which "a" is held and running, and faster keys are
 // more urgent.
 fn urgent_by_rate() -> Sensors {
-  var registry = Sensors.new(fastest, linger: 30s, room: 1, urgency: the_rate)
+  var registry = Sensors.with_room(fastest, room: 1, linger: 30s, urgency: the_rate)
   registry.declare("a", "a", 1)
   expect heard(edit registry, 0s) == [("a", :start(1))]
   registry
@@ -336,10 +336,12 @@ test "keys that are held again after the call outlast the room too" {
 test "the limit can be lifted, and set again" {
   var registry = full_of(["a"])
   line_up(edit registry, [("b", 1), ("c", 1)])
-  registry.set_room(none)
+  registry.lift_limit()
   expect registry.next_report_at() is :at_once
   expect heard(edit registry, 1s) == [("b", :start(1)), ("c", :start(1))]
   expect registry.room is none and registry.waiting_count() == 0
+  registry.lift_limit()
+  expect registry.next_report_at() is :idle
   registry.set_room(3)
   registry.declare("d", "d", 1)
   expect heard(edit registry, 2s).is_empty() and registry.waiting() == ["d"]
@@ -349,7 +351,7 @@ test "the report that lifts the limit takes in edits to the line, and keeps to i
   var registry = urgent_by_rate()
   line_up(edit registry, [("b", 5), ("c", 4), ("d", 3)])
   registry.withdraw("c", "c")
-  registry.set_room(none)
+  registry.lift_limit()
   registry.declare("e", "e", 1)
   registry.declare("d", "d", 9)
   registry.withdraw("a", "a")
@@ -359,7 +361,7 @@ test "the report that lifts the limit takes in edits to the line, and keeps to i
 
 test "a registry that began with no limit can be given one" {
   var registry = Sensors.new(fastest, linger: 30s)
-  registry.set_room(none)
+  registry.lift_limit()
   expect registry.next_report_at() is :idle
   for key in ["a", "b"] { registry.declare(key, key, 1) }
   expect heard(edit registry, 0s).size == 2
@@ -370,6 +372,6 @@ test "a registry that began with no limit can be given one" {
 
 test "a registry that can't have a room has no limit to lift" {
   var registry = Registry<Text, Text, Int, Int>.new(fastest)
-  registry.set_room(none)
+  registry.lift_limit()
   expect registry.next_report_at() is :idle
 }
