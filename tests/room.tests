@@ -375,3 +375,76 @@ test "a registry that can't have a room has no limit to lift" {
   registry.lift_limit()
   expect registry.next_report_at() is :idle
 }
+
+// Returns an empty registry with room for one key.
+fn room_for_one() -> Sensors { Sensors.with_room(fastest, room: 1, linger: 30s) }
+
+fn page_declares_its_keys(edit registry: Sensors) {
+  for key in ["a", "b", "c"] { registry.declare("page", key, 1) }
+}
+
+test "a tooltip that comes and goes doesn't decide which key gets the room" {
+  var registry = room_for_one()
+  key = each("x", "b")
+  registry.declare("tooltip", key, 1)
+  page_declares_its_keys(edit registry)
+  registry.withdraw("tooltip", key)
+  expect heard(edit registry, 0s) == [("a", :start(1))] and registry.waiting() == ["b", "c"]
+}
+
+test "a key goes by its earliest demand that still stands" {
+  var registry = room_for_one()
+  registry.declare("tooltip", "b", 1)
+  page_declares_its_keys(edit registry)
+  expect heard(edit registry, 0s) == [("b", :start(1))] and registry.waiting() == ["a", "c"]
+}
+
+test "changing a demand doesn't make it later" {
+  var registry = room_for_one()
+  page_declares_its_keys(edit registry)
+  if each(true, false) {
+    registry.declare("page", "a", 2)
+  } else {
+    registry.replace("page", Map.of_pairs([("c", 1), ("b", 1), ("a", 2)]))
+  }
+
+  expect heard(edit registry, 0s) == [("a", :start(2))] and registry.waiting() == ["b", "c"]
+}
+
+test "a demand that's withdrawn and declared again goes last" {
+  var registry = room_for_one()
+  page_declares_its_keys(edit registry)
+  registry.withdraw("page", "a")
+  registry.declare("page", "a", 1)
+  expect heard(edit registry, 0s) == [("b", :start(1))] and registry.waiting() == ["c", "a"]
+}
+
+test "a list that scrolls before the report fills from the top" {
+  var registry = Registry<Text, Int, Int, Int, Room>.with_room(fastest, room: 2, linger: 30s)
+  for top in [0, 2] {
+    registry.replace("list", Map.of_pairs(List.filled_by(5, n => (top + n, 1))))
+  }
+
+  expect registry.report(at(0s)) == Map.of_pairs([(2, :start(1)), (3, :start(1))])
+  expect registry.waiting() == [4, 5, 6]
+}
+
+// Returns which of three keys with the same deadline gives way, if a tooltip wants `passing` while
+// they're withdrawn.
+fn gives_way(passing: [Str]) -> Text {
+  var registry = Sensors.with_room(fastest, room: 3, linger: 30s)
+  page_declares_its_keys(edit registry)
+  expect heard(edit registry, 0s).size == 3
+  for key in passing { registry.declare("tooltip", key, 1) }
+  for key in ["a", "b", "c"] { registry.withdraw("page", key) }
+  for key in passing { registry.withdraw("tooltip", key) }
+  expect heard(edit registry, 10s).is_empty()
+  registry.declare("d", "d", 1)
+  [(stopped, :stop), ("d", :start(1))] = heard(edit registry, 11s) else panic("d needs one stop")
+  expect registry.next_report_at() == :at(at(40s))
+  stopped
+}
+
+test "a tooltip that comes and goes doesn't decide which linger gives way" {
+  expect gives_way([each("x", "a", "b", "c")]) == gives_way([])
+}
