@@ -45,12 +45,16 @@ type Model<D: Comparable + Shown + Copy + Owned, C: Comparable + Shown + Copy + 
   urgency: fn(C) -> Int,
   // No two choices are the very same demand, so these show which edits change something.
   demands: Map<(Int, Int), Choice> = Map(),
+  // The holder and key of each demand that stands, in the order that they were declared.
+  declared: List<(Int, Int)> = [],
   edited_keys: Set<Int> = Set(),
   is_room_edited: Bool = false,
   supplied: Map<Int, C> = Map(),
   unwanted_since: Map<Int, MonotonicTime> = Map(),
   line: List<Int> = [],
   reports_waited: Map<Int, Int> = Map(),
+  // For each waiting key, where its earliest demand was in `declared` when it joined the line.
+  turns: Map<Int, Int> = Map(),
 }
 
 fn Model.demand(self, holder: Int, key: Int) -> D? { @offered[try @demands.get((holder, key))] }
@@ -67,13 +71,19 @@ fn Model.combined(self, key: Int) -> C? {
 fn Model.set(edit self, holder: Int, key: Int, wanted: Choice?) {
   if @demands.get((holder, key)) != wanted { @edited_keys.add(key) }
   match wanted {
-    some(choice) => @demands[(holder, key)] = choice
-    none => _ = @demands.swap_remove((holder, key))
+    some(choice) => {
+      @demands[(holder, key)] = choice
+      @declared.push_unique((holder, key))
+    }
+    none => {
+      @demands.swap_remove((holder, key))
+      @declared.retain(other => other != (holder, key))
+    }
   }
 }
 
 fn Model.replace(edit self, holder: Int, list: [(Sensor, Choice)]) {
-  for key in 0..keys {
+  for key in list.map(entry => Int(entry.0)) + List.filled_by(keys, key => key) {
     @set(holder, key, list.last_where(entry => entry.0 == key)?.1)
   }
 }
@@ -96,8 +106,12 @@ fn Model.next_report_at(self) -> NextReport {
   if @unwanted_since.values().min() is some(time) { :at(time + @linger) } else { :idle }
 }
 
-// Some ties aren't promised, so the model settles those in favor of a key that `chosen` lists
-// first.
+fn Model.turn(self, key: Int) -> Int {
+  @turns.get(key) else @declared.find_where(place => place.1 == key) else panic("it's held")
+}
+
+// Ties between deadlines aren't promised, so the model settles those in favor of a key that
+// `chosen` lists first.
 fn Model.report(edit self, now: MonotonicTime, chosen: [Int]) -> Map<Int, Notice<C>> {
   var notices = Map<Int, Notice<C>>(), line = List<(Int, C)>()
   for key in 0..keys {
@@ -121,7 +135,7 @@ fn Model.report(edit self, now: MonotonicTime, chosen: [Int]) -> Map<Int, Notice
   }
 
   line.sort_by(((key, wanted)) => {
-    (-@urgency(wanted), -(@reports_waited.get(key) else 0), chosen.find(key) else keys)
+    (-@urgency(wanted), -(@reports_waited.get(key) else 0), @turn(key))
   })
 
   @line = []
@@ -140,6 +154,7 @@ fn Model.report(edit self, now: MonotonicTime, chosen: [Int]) -> Map<Int, Notice
   }
 
   @reports_waited = Map.of(@line, key => (key, (@reports_waited.get(key) else 0) + 1))
+  @turns = Map.of(@line, key => (key, @turn(key)))
   @edited_keys = Set()
   @is_room_edited = false
   notices
@@ -253,7 +268,7 @@ fn compare<D: Comparable + Shown + Copy + Owned, C: Comparable + Shown + Copy + 
         is_due = next is :at_once or (next is :at(time) and time <= now)
         was_unwanted_since = copy model.unwanted_since
         notices = registry.report(now)
-        expect_same_entries(notices, model.report(now, notices.keys() + registry.waiting()))
+        expect_same_entries(notices, model.report(now, notices.keys()))
         expect is_due or (notices.is_empty() and model.unwanted_since == was_unwanted_since)
         hear(edit running, model.most_keys(), notices)
         expect_same_entries(running, registry.supplied)
@@ -366,8 +381,8 @@ test "it agrees on Sets that are equal, but in different orders" (
 }
 
 // Generated runs are short, so few of their keys live long enough to linger twice.
-fn long_run() -> List<Step> {
-  var rng = random.new(7), steps = List<Step>()
+fn long_run(seed: Int = 7) -> List<Step> {
+  var rng = random.new(seed), steps = List<Step>()
   for _ in 0..3000 {
     holder = rng.below(holders)
     key = rng.below(keys)
@@ -395,15 +410,19 @@ test "it agrees over a long run in which keys often wait" {
   compare_with_room(each(Rule.all), each(0s, 4s), each(1, 2, 3), each(true, false), long_run())
 }
 
-test "it agrees over a long run in which the room changes often, or now and then" {
-  gap = each(3, 20)
+// Sets the room about once in every `gap` steps.
+fn long_run_with_rooms(gap: Int, seed: Int = 7) -> List<Step> {
   var rng = random.new(11), steps = List<Step>()
-  for step in long_run() {
+  for step in long_run(seed) {
     if rng.below(gap) == 0 { steps.push(:set_room(rng.below(choices))) }
     steps.push(step)
   }
 
-  compare_with_changing_room(each(Rule.all), each(0s, 4s), 2, steps)
+  steps
+}
+
+test "it agrees over a long run in which the room changes often, or now and then" {
+  compare_with_changing_room(each(Rule.all), each(0s, 4s), 2, long_run_with_rooms(each(3, 20)))
 }
 
 // The two zeros have opposite periods.
@@ -421,4 +440,112 @@ test "it agrees over a long run of floats that wait" {
     limit: room,
     urgency: sign_of_period,
   )
+}
+
+// Whether a step leaves a holder with no demand on a key.
+fn Step.ends(self, holder: Int, key: Int) -> Bool {
+  match self {
+    :withdraw(who, which) => who == holder and which == key
+    :replace(who, list) => who == holder and not list.any(entry => entry.0 == key)
+    :withdraw_all(who) => who == holder
+    else => false
+  }
+}
+
+// Whether a demand is gone again before the first report in `later`.
+fn is_passing(holder: Int, key: Int, later: [Step]) -> Bool {
+  later.first_where(step => step is :report(_) or step.ends(holder, key)) is some(step)
+    and step is not :report(_)
+}
+
+// Leaves out every demand that comes and goes between two reports.
+fn without_passing_interest(steps: [Step]) -> List<Step> {
+  var kept = List<Step>(), standing = Set<(Int, Int)>()
+  for at, step in steps {
+    later = steps[at + 1..]
+    match step {
+      :declare(holder, key, _) => {
+        if not standing.has((holder, key)) and is_passing(holder, key, later) { continue }
+        standing.add((holder, key))
+        kept.push(step)
+      }
+      :replace(holder, list) => {
+        lasting = list.filter(((key, _)) => {
+          standing.has((holder, key)) or not is_passing(holder, key, later)
+        })
+
+        for (key, _) in lasting { standing.add((holder, key)) }
+        kept.push(:replace(holder, lasting))
+      }
+      else => kept.push(step)
+    }
+
+    standing.retain(((holder, key)) => not step.ends(holder, key))
+  }
+
+  kept
+}
+
+expect without_passing_interest([
+  :declare(0, 1, 0),
+  :replace(1, [(2, 0), (3, 0)]),
+  :withdraw(1, 2),
+  :withdraw_all(0),
+  :report(0),
+]) == [Step.replace(1, [(3, 0)]), :withdraw(1, 2), :withdraw_all(0), :report(0)]
+
+// What a report says, and the line and the deadlines that it leaves.
+data Outcome {
+  notices: Map<Int, Notice<List<Int>>>,
+  line: List<Int>,
+  deadlines: List<MonotonicTime?>,
+}
+
+// The registry begins with no limit, so lingers that began then may have to give way later.
+fn outcomes(is_urgent: Bool, linger: Duration, steps: [Step]) -> List<Outcome> {
+  urgency: fn(List<Int>) -> Int = if is_urgent { uneven_urgency } else { all_equal }
+  var registry =
+    Registry<Int, Int, Int, List<Int>, Room>.new(combine_rates(_, :fastest), linger, urgency)
+  var now = MonotonicTime.distant_past() + 24h, found = List<Outcome>()
+  for step in steps {
+    match step {
+      :declare(holder, key, choice) => registry.declare(holder, key, choice)
+      :withdraw(holder, key) => registry.withdraw(holder, key)
+      :replace(holder, list) =>
+        registry.replace(holder, Map.of(list, ((key, choice)) => (Int(key), Int(choice))))
+      :withdraw_all(holder) => registry.withdraw_all(holder)
+      :set_room(choice) => if choice == 0 {
+        registry.lift_limit()
+      } else {
+        registry.set_room(choice)
+      }
+      :report(tick) => {
+        now += Duration.from_seconds(tick)
+        notices = registry.report(now)
+        deadlines = List.filled_by(keys, key => registry.lingers_until(key))
+        found.push(Outcome { notices, line: registry.waiting(), deadlines })
+      }
+    }
+  }
+
+  found
+}
+
+// This uses no model, so it also covers the ties that aren't promised.
+fn expect_no_trace(is_urgent: Bool, linger: Duration, steps: [Step]) {
+  expected = outcomes(is_urgent, linger, without_passing_interest(steps))
+  for at, outcome in outcomes(is_urgent, linger, steps) { expect outcome == expected[at] }
+}
+
+test "leaving out passing interest alters no report, line or deadline" (
+  is_urgent: Bool,
+  linger: Seconds,
+  steps: List<Step>,
+) {
+  expect_no_trace(is_urgent, Duration.from_seconds(linger), steps)
+}
+
+test "nor does it over long runs, in which deadlines often tie" {
+  steps = long_run_with_rooms(each(3, 20), seed: each(0..8))
+  expect_no_trace(each(true, false), each(4s, 1h), steps)
 }
