@@ -1,18 +1,17 @@
 # Notes
 
 ## Open questions about the spec
-- What if I lower the room below the number of running keys that are held? The surplus can't all be
-  given back without stopping a held key, which SPEC.md and rule 5 forbid. So for now those keys go
-  on running, and the supplier stays over its room until enough of them are let go (rule 12).
-  Refusing the call wouldn't settle it, since a lingering key can be declared again before the
-  report.
+- If I replace my list with one that has the same keys in another order, before any report, which
+  order counts? A whole list counts in its own order, but changing a demand doesn't make it later.
+  For now a demand that I already have keeps its turn, and the list's new demands follow in its
+  order. To have all of a list count afresh, withdraw everything first.
 
 ## Rules that must always hold
 1. A key's combined demand is what I'd get by combining its current holders' demands afresh.
 2. After a report, the supplier has every key that somebody holds, at its combined demand. If I gave
    a room, a held key may wait instead, and the supplier hears nothing of it.
-3. Interest that comes and goes between two reports produces nothing. It starts no key, ends no
-   linger and resets no wait.
+3. Interest that comes and goes between two reports produces nothing. If I leave out such a demand,
+   every report has the same notices, and leaves the same line and deadlines.
 4. A key's starts and stops strictly alternate, beginning with a start, and it only changes while
    it's running.
 5. A key with a holder is never stopped, however urgent a newcomer is, and however small the room.
@@ -29,11 +28,12 @@
 11. Any time that the registry names for my next report is the deadline of a key that's lingering.
 12. No start takes the supplier over its room, even partway through a report's notices. It's only
     over if I set a room below what was running. A report leaves it over only if every running key
-    is held, and then it starts nothing.
+    is held. Then it starts nothing and nothing lingers, and being over makes no report due.
 13. Room is never wasted. After a report, a key waits only if all the room is taken by held keys,
     and no more lingers were cut short than its starts and the room needed.
-14. Keys start in the line's order: the more urgent first, and among equals, the one that has waited
-    through more reports.
+14. Keys start in the line's order: the more urgent first, then the one that has waited through more
+    reports, and then the one that was declared first. That goes by each key's earliest demand that
+    still stood when it joined the line, and changing a demand doesn't make it later.
 15. Changing the room alters nobody's demands, and a key that goes on waiting keeps its place.
 16. A room that's changed and changed back between two reports starts no key and ends no linger.
 17. Memory follows the most that the table has held at once. Demands that have gone, and lingers
@@ -60,4 +60,4 @@
 - A linger can't be negative, and one that would end after the distant future ends then. That's
   still a deadline, so `next_report_at()` names it and isn't idle.
 - Apart from stops coming first, a report's order isn't promised, but the same calls always give the
-  same order. The same goes for ties in the line, and between deadlines.
+  same order. The same goes for ties between deadlines.

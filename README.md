@@ -165,7 +165,13 @@ aren't running. The one with the greater urgency goes first, judged by its combi
 report, and among equals, the one that has waited through more reports. Each starts if there's free
 room. If there's none, the lingering key with the earliest deadline is stopped to make some, even if
 its linger has only just begun. If nothing lingers, the rest wait. A running key that somebody holds
-never gives way. Further ties aren't promised, but the same calls always settle them the same way.
+never gives way.
+
+**Ties.** Keys that join the line at the same report are taken to have come in the order that they
+were declared. Each goes by the earliest of its demands that still stand at that report. Changing a
+demand doesn't make it later, even by `replace`, and a list's new demands count in the list's own
+order. Which key gives way among equal deadlines isn't promised, but the same calls always settle it
+the same way. A demand that comes and goes between two reports alters no tie.
 
 **Waiting.** The supplier hears nothing of a waiting key, and its demands can be read and edited
 like any others. An edit can alter its urgency, but not how long it has waited, even if the key is

@@ -2,7 +2,7 @@
 
 import sorted { SortedMap }
 
-// A deadline, and a ticket that sets a key apart from the others that have it.
+// A deadline and a ticket. Among equal deadlines, the key that was added first goes first.
 type Rank = (MonotonicTime, Int)
 
 pub type Deadlines<K: Key + Copy + Owned> {

@@ -19,7 +19,9 @@ fn Group.should_shrink(edit self, size: Size) -> Bool {
 pub type Demands<H: Key + Ordered + Copy + Owned, K: Key + Copy + Owned, D: Copy + Owned> {
   // Holders are sorted so that the order of a key's demands doesn't depend on who came first.
   by_key: Map<K, Group<SortedMap<H, D>>>,
-  by_holder: Map<H, Group<Set<K>>>,
+  // Each key has its demand's turn. A demand that's declared later gets a higher one.
+  by_holder: Map<H, Group<Map<K, Int>>>,
+  next_turn: Int,
 }
   claim every _, holders in @by_key {
     holders.members.is_valid() and holders.members.entries().size > 0
@@ -33,7 +35,7 @@ pub type Demands<H: Key + Ordered + Copy + Owned, K: Key + Copy + Owned, D: Copy
 pub fn Demands.new() -> Demands<H, K, D> {
   claim every key: K { not result.is_held(key) }
 
-  Demands { by_key: Map(), by_holder: Map() }
+  Demands { by_key: Map(), by_holder: Map(), next_turn: 0 }
 }
 
 pub fn Demands.get(self, holder: H, key: K) -> read D? {
@@ -57,6 +59,15 @@ pub fn Demands.combined<H, K, D, C: Owned>(self, key: K, combine: fn([D]) -> C) 
   combine(holders.members.values())
 }
 
+// Returns the turn of the earliest demand that stands on a key. A key with none comes after them
+// all.
+pub fn Demands.first_turn(self, key: K) -> Int {
+  var first = @next_turn
+  holders = @by_key.get(key) else return first
+  for entry in holders.members.iter() { first = min(first, @by_holder[entry.key].members[key]) }
+  first
+}
+
 pub fn Demands.holders_of(self, key: K) -> List<H> {
   claim every holder: H { result.has(holder) == (@get(holder, key) is not none) }
   claim every i in 1..result.size { result[i - 1] < result[i] }
@@ -72,12 +83,15 @@ pub fn Demands.keys_of(self, holder: H) -> List<K> {
   keys.members.keys()
 }
 
+// A demand that takes the place of another keeps its turn.
 pub fn Demands.put(edit self, holder: H, key: K, take demand: D) {
   claim identical(@get(holder, key), some(old demand))
   claim @differs_only_at(old self, holder, key)
 
   _ = @by_key.get_or_insert(key, Group { members: SortedMap.new() }).members.put(holder, demand)
-  @by_holder.get_or_insert(holder, Group { members: Set() }).members.add(key)
+  edit keys = @by_holder.get_or_insert(holder, Group { members: Map() })
+  _ = keys.members.get_or_insert(key, @next_turn)
+  @next_turn += 1
 }
 
 // Returns whether the holder had a demand on the key.

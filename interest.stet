@@ -434,9 +434,10 @@ pub fn Registry.report(edit self, now: MonotonicTime) -> Map<K, Notice<C>> {
   claim @touched.is_empty()
   claim identical(@demands, old @demands)
 
-  // Lingers are canceled before any key is stopped, so that a key that's held again survives.
-  touched = replace(edit @touched, Set())
+  touched = in_turn(replace(edit @touched, Set()), @supplied, @line, @demands)
   @has_new_room = false
+
+  // Lingers are canceled before any key is stopped, so that a key that's held again survives.
   update_lingers(edit @lingering, touched, @demands, @line, now + @linger)
 
   // With a room, a key only starts by way of the line, so that it can't pass those that wait. The

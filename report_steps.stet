@@ -3,11 +3,36 @@
 
 part of interest
 
+// Lists the touched keys in the order that settles the report's ties, in the line and between
+// deadlines. The Set's own order won't do, since passing interest alters it.
+fn in_turn<H: Key + Ordered + Copy + Owned, K: Key + Copy + Owned, D: Copy + Owned, C>(
+  take touched: Set<K>,
+  supplied: Map<K, C>,
+  line: Line<K>,
+  demands: Demands<H, K, D>,
+) -> List<K> {
+  var turns = touched.map(key => (turn_of(key, supplied, line, demands), copy key))
+  turns.sort_by_int(turn => turn.0)
+  turns.map(turn => turn.1)
+}
+
+// Running keys come first, as they're ordered in `supplied`, which only reports alter. New keys go
+// by their earliest demands. A waiting key has its ticket already, so its turn doesn't matter.
+fn turn_of<H: Key + Ordered + Copy + Owned, K: Key + Copy + Owned, D: Copy + Owned, C>(
+  key: K,
+  supplied: Map<K, C>,
+  line: Line<K>,
+  demands: Demands<H, K, D>,
+) -> Int {
+  if supplied.position(key) is some(at) { return at - supplied.size }
+  if line.has(key) { 0 } else { demands.first_turn(key) }
+}
+
 // Cancels the linger of each touched key that's held, and begins one for each that's running
 // unheld.
 fn update_lingers<H: Key + Ordered + Copy + Owned, K: Key + Copy + Owned, D: Copy + Owned>(
   edit lingering: Deadlines<K>,
-  touched: Set<K>,
+  touched: [K],
   demands: Demands<H, K, D>,
   line: Line<K>,
   deadline: MonotonicTime,
@@ -43,7 +68,7 @@ fn urgency_of<H: Key + Ordered + Copy + Owned, K: Key + Copy + Owned, D: Copy + 
 // unheld.
 fn update_line<H: Key + Ordered + Copy + Owned, K: Key + Copy + Owned, D: Copy + Owned, C: Owned>(
   edit line: Line<K>,
-  touched: Set<K>,
+  touched: [K],
   demands: Demands<H, K, D>,
   supplied: Map<K, C>,
   combine: fn([D]) -> C,
@@ -70,9 +95,9 @@ fn update_line<H: Key + Ordered + Copy + Owned, K: Key + Copy + Owned, D: Copy +
     if line.place(key) is some(place) { has_its_ticket(old line, key, place) }
   }
 
-  for key in touched {
+  for at, key in touched {
     invariant every other: K {
-      if touched.has(other) and not _rest.has(other) and not supplied.has(other) {
+      if touched[..at].has(other) and not supplied.has(other) {
         line.has(other) == demands.is_held(other)
       } else {
         line.place(other) == (old line).place(other)
@@ -80,10 +105,7 @@ fn update_line<H: Key + Ordered + Copy + Owned, K: Key + Copy + Owned, D: Copy +
     }
 
     invariant every other: K {
-      if touched.has(other)
-          and not _rest.has(other)
-          and not supplied.has(other)
-          and line.place(other) is some(place) {
+      if touched[..at].has(other) and not supplied.has(other) and line.place(other) is some(place) {
         if urgency_of(demands, other, combine, urgency) returns some(present) {
           place.urgency == present
         }
@@ -171,7 +193,7 @@ fn end_lingers<K: Key + Copy + Owned, C: Copy + Owned>(
 fn supply_touched<H: Key + Ordered + Copy + Owned, K: Key + Copy + Owned, D: Copy + Owned, C: Comparable + Copy + Owned>(
   edit supplied: Map<K, C>,
   edit notices: Map<K, Notice<C>>,
-  touched: Set<K>,
+  touched: [K],
   demands: Demands<H, K, D>,
   line: Line<K>,
   combine: fn([D]) -> C,
@@ -205,15 +227,12 @@ fn supply_touched<H: Key + Ordered + Copy + Owned, K: Key + Copy + Owned, D: Cop
   claim if starts_nothing { supplied.size == (old supplied).size }
   claim if touched.is_empty() { notices.size == (old notices).size }
 
-  for key in touched {
+  for at, key in touched {
     invariant has_stops_first(notices)
     invariant if touched.is_empty() { notices.size == (old notices).size }
     invariant if starts_nothing { supplied.size == (old supplied).size }
     invariant every other: K {
-      if touched.has(other)
-          and not _rest.has(other)
-          and demands.is_held(other)
-          and not line.has(other) {
+      if touched[..at].has(other) and demands.is_held(other) and not line.has(other) {
         supplied.has(other)
           and leads_to(notices.get(other), (old supplied).get(other), supplied.get(other))
       } else {
@@ -223,7 +242,7 @@ fn supply_touched<H: Key + Ordered + Copy + Owned, K: Key + Copy + Owned, D: Cop
     }
 
     invariant every other: K {
-      if touched.has(other) and not _rest.has(other) and not line.has(other) {
+      if touched[..at].has(other) and not line.has(other) {
         if demands.combined(other, combine) returns some(wanted) {
           is_same(supplied.get(other), some(wanted))
             and notices.has(other) != is_same((old supplied).get(other), some(wanted))
