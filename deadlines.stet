@@ -37,7 +37,7 @@ pub fn Deadlines.earliest(self) -> MonotonicTime? {
 
   // Without this step, an importer's search for that key runs out (slow/importer_claims.sh).
   prove if @by_rank.first() is some(entry) { @get(entry.value) == entry.key.0 }
-  (try @by_rank.first()).key.0
+  @by_rank.first()?.key.0
 }
 
 // Gives a key a deadline, unless it already has one.

@@ -64,7 +64,12 @@ pub fn Demands.combined<H, K, D, C: Owned>(self, key: K, combine: fn([D]) -> C) 
 pub fn Demands.first_turn(self, key: K) -> Int {
   var first = @next_turn
   holders = @by_key.get(key) else return first
-  for entry in holders.members.iter() { first = min(first, @by_holder[entry.key].members[key]) }
+  for entry in holders.members.iter() {
+    invariant every later in _rest.entries() { holders.members.has(later.key) }
+
+    first = min(first, @by_holder[entry.key].members[key])
+  }
+
   first
 }
 

@@ -6,11 +6,14 @@ part of interest
 // Lists the touched keys in the order that settles the report's ties, in the line and between
 // deadlines. The Set's own order won't do, since passing interest alters it.
 fn in_turn<H: Key + Ordered + Copy + Owned, K: Key + Copy + Owned, D: Copy + Owned, C>(
-  take touched: Set<K>,
+  touched: Set<K>,
   supplied: Map<K, C>,
   line: Line<K>,
   demands: Demands<H, K, D>,
 ) -> List<K> {
+  claim result.size == touched.size and result.all_distinct(key => key)
+  claim every key: K { result.has(key) == touched.has(key) }
+
   var turns = touched.map(key => (turn_of(key, supplied, line, demands), copy key))
   turns.sort_by_int(turn => turn.0)
   turns.map(turn => turn.1)
@@ -198,7 +201,7 @@ fn supply_touched<H: Key + Ordered + Copy + Owned, K: Key + Copy + Owned, D: Cop
   line: Line<K>,
   combine: fn([D]) -> C,
 ) {
-  proved require has_stops_first(notices)
+  proved require touched.all_distinct(key => key) and has_stops_first(notices)
   proved require every key: K { not (notices.has(key) and demands.is_held(key)) }
 
   claim has_stops_first(notices)
