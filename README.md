@@ -106,9 +106,22 @@ fn catch_up(edit registry: Registry<Text, Text, Int, Int>, now: MonotonicTime) -
 }
 ```
 
-**Cost.** A report combines only the keys whose demands have changed and those that it starts, each
-from all of its demands, and never scans the table or the line. With a million keys or holders, a
-call takes a few microseconds for each demand that it involves.
+**Cost.** A report combines only the keys whose demands have changed and those that it starts, and
+never scans the table or the line. But to combine a key, it copies every holder's demand in full,
+even the parts that your function doesn't read. So one edit costs the next report the number of that
+key's holders times the size of their demands, and your function's own time. `combined` costs the
+same. An edit may compare and copy the demands that it's given, and a report does that with each
+combined demand.
+
+With small demands, that's a few microseconds or less for each, even with a million keys or holders.
+But with 1,000 holders of a key, each naming 1,000 fields, a report after one edit takes 10 to 20 ms.
+If a key has many holders:
+
+- Put a demand's large parts in a `Frozen`, which is shared and not copied, as in
+  `data Watch { fields: Frozen<Set<Text>>, period: Duration }`. That edit and report then take about
+  0.1 ms, so long as your function doesn't go through the fields.
+- Leave out of a demand whatever your function doesn't read.
+- Report once after a batch of edits, and not after each, since the cost is paid for each report.
 
 **Memory** follows the most that the table has held at once, however much has passed through it. A
 million keys, each with its own holder, take about 450 MB, whether they run or wait.

@@ -2,6 +2,7 @@
 
 import interest { Registry, Room }
 import runtime
+import sim
 import tasks
 
 type Rates = Registry<Int, Int, Int, Int, Room>
@@ -98,4 +99,23 @@ test "a key keeps nothing for the holders that left" {
 
 test "a deadline keeps nothing for the lingers that were canceled" {
   expect_little_growth(:above, 1h, :no_limit, [:want_crowd, :report, :withdraw_all])
+}
+
+data Watch { fields: Frozen<Set<Int>>, rate: Int }
+
+fn fastest_watch(watches: [Watch]) -> Int { fastest(watches.map(watch => watch.rate)) }
+
+// Returns the bytes that a report allocates for a key with many holders.
+fn cost_of_report(field_count: Size) -> Int {
+  var registry = Registry<Int, Int, Watch, Int>.new(fastest_watch)
+  fields = Set.of(List.filled_by(field_count, field => field))
+  for holder in 0..100 {
+    registry.declare(holder, 0, Watch { fields: Frozen.of(fields), rate: 1 })
+  }
+
+  sim.bytes_allocated(() => { _ = registry.report(MonotonicTime.distant_past()) })
+}
+
+test "a report doesn't copy the part of a demand that's in a Frozen, as README.md advises" {
+  expect cost_of_report(1000) == cost_of_report(1)
 }
