@@ -267,7 +267,8 @@ can spare.
 
 **Where the proofs stop.** The rules on the room are proved for the limit and the urgencies that the
 registry works with. It's only tested that the limit is the number that you gave, and that a key's
-urgency is your function's answer for its combined demand.
+urgency is your function's answer for its combined demand. The proofs allow any order among keys
+that join the line at the same report, or that have the same deadline, so those ties are only tested.
 
 The proofs cover any combining and urgency functions that return, with any room or none. They're for
 holders and keys that are Ints, and for three kinds of demand, each combined into its own type:
@@ -293,7 +294,9 @@ an `is_identical` that you write yourself.
 - That a million keys or holders take seconds, and not hours, even if they all wait or the room
   keeps changing (test/scale.stet). The figures above were measured by hand.
 - That demands which have gone, and lingers that were canceled, don't pile up in memory
-  (tests/memory.tests and test/memory.stet).
+  (tests/memory.tests and test/memory.stet), and that a report doesn't copy what's in a `Frozen`.
+- That keys which join the line together go in the order that they were declared, and that leaving
+  out passing interest alters no later notice, line or deadline (tests/model.tests).
 
 tests/model.tests also compares every edit and report with a slow model, for demands that are Ints,
 floats and Sets, with a room for the first two, and with a room that changes for Ints. That includes
