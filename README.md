@@ -114,8 +114,8 @@ same. An edit may compare and copy the demands that it's given, and a report doe
 combined demand.
 
 With small demands, that's a few microseconds or less for each, even with a million keys or holders.
-But with 1,000 holders of a key, each naming 1,000 fields, a report after one edit takes 10 to 20 ms.
-If a key has many holders:
+But with 1,000 holders of a key, each naming 1,000 fields, a report after one edit takes 10 to 20
+ms. If a key has many holders:
 
 - Put a demand's large parts in a `Frozen`, which is shared and not copied, as in
   `data Watch { fields: Frozen<Set<Text>>, period: Duration }`. That edit and report then take about
@@ -129,8 +129,8 @@ million keys, each with its own holder, take about 450 MB, whether they run or w
 ## Limited room
 
 A room is the most keys that may run at once, lingering ones included, and has to be at least 1. To
-give one, add `Room` as a fifth type, and call `with_room` in place of `new`. A registry without that
-type can't have a room, so its users can rely on every held key's being supplied.
+give one, add `Room` as a fifth type, and call `with_room` in place of `new`. A registry without
+that type can't have a room, so its users can rely on every held key's being supplied.
 
 ```stet
 import shared/interest { Registry, Room }
@@ -268,7 +268,8 @@ can spare.
 **Where the proofs stop.** The rules on the room are proved for the limit and the urgencies that the
 registry works with. It's only tested that the limit is the number that you gave, and that a key's
 urgency is your function's answer for its combined demand. The proofs allow any order among keys
-that join the line at the same report, or that have the same deadline, so those ties are only tested.
+that join the line at the same report, or that have the same deadline, so those ties are only
+tested.
 
 The proofs cover any combining and urgency functions that return, with any room or none. They're for
 holders and keys that are Ints, and for three kinds of demand, each combined into its own type:

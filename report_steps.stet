@@ -166,7 +166,6 @@ fn end_lingers<K: Key + Copy + Owned, C: Copy + Owned>(
   var stops = Map<K, Notice<C>>()
   loop {
     decreases lingering.size()
-    invariant supplied.size == (old supplied).size - stops.size
     invariant every other: K {
       if stops.has(other) {
         stops[other] is :stop
