@@ -183,8 +183,9 @@ never gives way.
 **Ties.** Keys that join the line at the same report are taken to have come in the order that they
 were declared. Each goes by the earliest of its demands that still stand at that report. Changing a
 demand doesn't make it later, even by `replace`, and a list's new demands count in the list's own
-order. Which key gives way among equal deadlines isn't promised, but the same calls always settle it
-the same way. A demand that comes and goes between two reports alters no tie.
+order. To have all of a list count afresh, call `withdraw_all` first. Which key gives way among
+equal deadlines isn't promised, but the same calls always settle it the same way. A demand that
+comes and goes between two reports alters no tie.
 
 **Waiting.** The supplier hears nothing of a waiting key, and its demands can be read and edited
 like any others. An edit can alter its urgency, but not how long it has waited, even if the key is
