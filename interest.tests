@@ -1,10 +1,7 @@
 import sorted { SortedSet }
+import ./test/rates { at, fastest }
 
-// In these tests, a demand is a rate.
-fn fastest(rates: [Int]) -> Int { rates.max() else panic("there's always a demand") }
 fn listed(rates: [Int]) -> List<Int> { copy rates }
-
-fn at(elapsed: Duration) -> MonotonicTime { MonotonicTime.distant_past() + 1h + elapsed }
 
 fn sensors(linger: Linger = 0s) -> Registry<Text, Text, Int, Int> { Registry.new(fastest, linger) }
 

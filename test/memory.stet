@@ -2,14 +2,13 @@
 
 import interest { Registry }
 import tasks
+import ./rates { fastest }
 
 const megabyte = 1_000_000
 
 type Rates = Registry<Int, Int, Int, Int>
 data Heard { starts: Int = 0, changes: Int = 0, stops: Int = 0 }
 data Misheard { what: Text, found: Heard, expected: Heard }
-
-fn fastest(rates: [Int]) -> Int { rates.max() else panic("there's always a demand") }
 
 fn Heard.report(edit self, edit registry: Rates, now: MonotonicTime) {
   for _, notice in registry.report(now) {

@@ -2,14 +2,13 @@
 // the whole table, these would take hours and not seconds.
 
 import interest { Registry, Room }
+import ./rates { by_rate, fastest }
 
 const size = 1_000_000
 
 type Rates = Registry<Int, Int, Int, Int>
 type RatesWithRoom = Registry<Int, Int, Int, Int, Room>
 data Miscount { what: Text, found: Int, expected: Int }
-
-fn fastest(rates: [Int]) -> Int { rates.max() else panic("there's always a demand") }
 
 fn expect_count(what: Str, found: Int, expected: Int) {
   if found != expected { fail Miscount { what, found, expected } }
@@ -71,11 +70,9 @@ fn a_long_line(now: MonotonicTime) {
   expect_count("keys in the line", registry.waiting().size, 899_999)
 }
 
-fn the_rate(rate: Int) -> Int { rate }
-
 // Each key has an urgency of its own, and each report moves one from anywhere to the front.
 fn a_line_that_keeps_changing(now: MonotonicTime) {
-  var registry = RatesWithRoom.with_room(fastest, room: 1, urgency: the_rate), notices = 0
+  var registry = RatesWithRoom.with_room(fastest, room: 1, urgency: by_rate), notices = 0
   for key in 0..size { registry.declare(key, key, scattered(key)) }
   expect_count("starts", registry.report(now).size, 1)
   for key in 0..100_000 {

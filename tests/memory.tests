@@ -4,6 +4,7 @@ import interest { Registry, Room }
 import runtime
 import sim
 import tasks
+import /test/rates { fastest }
 
 type Rates = Registry<Int, Int, Int, Int, Room>
 
@@ -34,8 +35,6 @@ const later_rounds = 240
 // A round leaves at most one demand, on one key. That takes about 500 bytes, and this allows for
 // tables that have just doubled.
 const bytes_per_round = 2000
-
-fn fastest(rates: [Int]) -> Int { rates.max() else panic("there's always a demand") }
 
 fn take_round(edit registry: Rates, own: Int, crowd: [Int], steps: [Step]) {
   registry.declare(own, own, 1)

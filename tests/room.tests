@@ -1,14 +1,9 @@
 // Registries that keep within a supplier's room. Each key's first holder has the key's own name.
 
 import interest { Linger, Notice, Registry, Room }
+import /test/rates { at, by_rate, fastest }
 
 type Sensors = Registry<Text, Text, Int, Int, Room>
-
-fn fastest(rates: [Int]) -> Int { rates.max() else panic("there's always a demand") }
-
-fn the_rate(rate: Int) -> Int { rate }
-
-fn at(elapsed: Duration) -> MonotonicTime { MonotonicTime.distant_past() + 1h + elapsed }
 
 fn heard(edit registry: Sensors, elapsed: Duration) -> List<(Text, Notice<Int>)> {
   registry.report(at(elapsed)).into_list()
@@ -191,7 +186,7 @@ test "a scrolling list stays within its room, and no row waits" {
 // Returns a registry with room for one key, in which "a" is held and running, and faster keys are
 // more urgent.
 fn urgent_by_rate() -> Sensors {
-  var registry = Sensors.with_room(fastest, room: 1, linger: 30s, urgency: the_rate)
+  var registry = Sensors.with_room(fastest, room: 1, linger: 30s, urgency: by_rate)
   registry.declare("a", "a", 1)
   expect heard(edit registry, 0s) == [("a", :start(1))]
   registry
@@ -218,7 +213,7 @@ test "urgency is judged at the report that has room to give" {
 }
 
 test "with an urgency function and no room, nothing waits" {
-  var registry = Registry<Int, Int, Int, Int>.new(fastest, linger: 30s, urgency: the_rate)
+  var registry = Registry<Int, Int, Int, Int>.new(fastest, linger: 30s, urgency: by_rate)
   for key in 0..1000 { registry.declare(key, key, key % 7) }
   expect registry.report(at(0s)).into_list()
     == List.filled_by(1000, key => (key, Notice.start(key % 7)))
