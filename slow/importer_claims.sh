@@ -4,14 +4,8 @@
 # It takes minutes, so the gate leaves it out. Run it from the project's top after changing a claim.
 set -eu
 
-package=$PWD
-folder=$(mktemp -d)
-trap 'rm -rf "$folder"' EXIT
-cd "$folder"
-
-stet new station tool empty
-cd station
-stet add "$package" shared/interest
+. test/helpers.sh
+enter_importer
 
 # Takes the types of a holder, a key, a demand and a combined demand, and an expression that
 # combines `demands`.

@@ -3,14 +3,8 @@
 # make that release fail for the program's own types, which no test inside the package would show.
 set -eu
 
-package=$PWD
-folder=$(mktemp -d)
-trap 'rm -rf "$folder"' EXIT
-cd "$folder"
-
-stet new station tool empty
-cd station
-stet add "$package" shared/interest
+. test/helpers.sh
+enter_importer
 cat > src/main.stet <<'END'
 import shared/interest { Registry }
 
@@ -44,7 +38,5 @@ printf 'ann: 1\nbob: 0\n' > expected
 out/main | diff expected -
 
 # A record that hides a float is refused, and its author is told what to write.
-sed '/may read/d' src/main.stet > edited
-mv edited src/main.stet
-if stet check > refusal 2>&1; then exit 1; fi
-grep -F 'T is interest.Comparable { may read }' refusal
+edit_program '/may read/d'
+expect_failure 'T is interest.Comparable { may read }' '' stet check

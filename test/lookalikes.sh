@@ -3,18 +3,12 @@
 # on it, or else not compile for that type. A refusal can only be tested from outside.
 set -eu
 
-package=$PWD
-folder=$(mktemp -d)
-trap 'rm -rf "$folder"' EXIT
-cd "$folder"
-
-stet new station tool empty
-cd station
-stet add "$package" shared/interest
+. test/helpers.sh
+enter_importer
 
 # Takes the outcome that's expected, a type, two values of it, and a test of `demand` that tells
 # them apart.
-expect() {
+expect_outcome() {
   cat > src/main.stet <<END
 import net
 import shared/interest { Registry }
@@ -55,20 +49,21 @@ END
 status=0
 
 # These are all the ways in which the language lets equal values differ (`stet doc 2.9`).
-expect kept F64 0.0 -0.0 'demand.bits() == 0'
-expect kept F32 0.0 -0.0 'demand.bits() == 0'
-expect kept 'Set<Int>' 'Set.of([1, 2])' 'Set.of([2, 1])' 'demand.key_at(0) == 1'
-expect kept 'Map<Int, Int>' 'Map.of([1, 2], n => (n, n))' 'Map.of([2, 1], n => (n, n))' \
+expect_outcome kept F64 0.0 -0.0 'demand.bits() == 0'
+expect_outcome kept F32 0.0 -0.0 'demand.bits() == 0'
+expect_outcome kept 'Set<Int>' 'Set.of([1, 2])' 'Set.of([2, 1])' 'demand.key_at(0) == 1'
+expect_outcome kept 'Map<Int, Int>' 'Map.of([1, 2], n => (n, n))' 'Map.of([2, 1], n => (n, n))' \
   'demand.key_at(0) == 1'
-expect refused 'Holding<fn(F64) -> F64>' 'Holding { part: divided(_, 0.0) }' \
+expect_outcome refused 'Holding<fn(F64) -> F64>' 'Holding { part: divided(_, 0.0) }' \
   'Holding { part: divided(_, -0.0) }' 'demand.part(1.0) > 0.0'
-expect refused Cached 'Cached { rate: 1, hits: 0 }' 'Cached { rate: 1, hits: 1 }' 'demand.hits == 0'
+expect_outcome refused Cached 'Cached { rate: 1, hits: 0 }' 'Cached { rate: 1, hits: 1 }' \
+  'demand.hits == 0'
 
 # A Url has marks that a package can't read, such as whether it came from outside.
 ours='"https://example.com/wind"'
 theirs="any_url($ours) else panic(\"it's valid\")"
-expect refused Url "$ours" "$theirs" 'net.destination(demand) is none'
-expect refused 'Holding<Url>' "Holding { part: $ours }" "Holding { part: $theirs }" \
+expect_outcome refused Url "$ours" "$theirs" 'net.destination(demand) is none'
+expect_outcome refused 'Holding<Url>' "Holding { part: $ours }" "Holding { part: $theirs }" \
   'net.destination(demand.part) is none'
 
 exit $status

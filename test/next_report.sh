@@ -3,23 +3,16 @@
 # the answer of next_report_at for a time. A refusal can only be tested from outside.
 set -eu
 
-package=$PWD
-folder=$(mktemp -d)
-trap 'rm -rf "$folder"' EXIT
-cd "$folder"
-
-stet new station tool empty
-cd station
-stet add "$package" shared/interest
+. test/helpers.sh
+enter_importer
 
 # Writes a program in which a page comes and goes every 2s. Takes the code to run after each step.
 write_program() {
   cat > src/main.stet <<END
 import shared/interest { Registry }
+import ./rates { fastest }
 
-fn fastest(rates: [Int]) -> Int { rates.max() else panic("there's always a demand") }
-
-$(sed -n '/^fn catch_up/,/^}/p' "$package/README.md")
+$(readme_block 'fn catch_up')
 
 fn main() {
   var registry = Registry<Text, Text, Int, Int>.new(fastest, linger: 30s)
@@ -41,16 +34,14 @@ write_program '_ = catch_up(edit registry, now)'
 printf '%s\n' 'wind: start(10)' 'wait until 628s' 'wind: stop' idle > expected
 stet run src/main.stet | diff expected -
 
-# Takes the error that's expected, and the code that should get it.
-expect_refused() {
-  write_program "$2"
-  if stet check > refusal 2>&1; then echo "this compiled: $2"; exit 1; fi
-  grep -q "error: $1:" refusal || { cat refusal; exit 1; }
-}
-
 answer='registry.next_report_at()'
-expect_refused pattern-type "while $answer is some(due) and due <= now { _ = registry.report(due) }"
-expect_refused not-optional "_ = registry.report($answer else now)"
-expect_refused type-mismatch "_ = registry.report($answer)"
-expect_refused pattern-type "if $answer is none { continue } else { _ = registry.report(now) }"
-expect_refused not-comparable "if $answer <= now { _ = registry.report(now) }"
+write_program "while $answer is some(due) and due <= now { _ = registry.report(due) }"
+expect_refused pattern-type:
+write_program "_ = registry.report($answer else now)"
+expect_refused not-optional:
+write_program "_ = registry.report($answer)"
+expect_refused type-mismatch:
+write_program "if $answer is none { continue } else { _ = registry.report(now) }"
+expect_refused pattern-type:
+write_program "if $answer <= now { _ = registry.report(now) }"
+expect_refused not-comparable:
