@@ -1,4 +1,4 @@
-// Registries that keep within a supplier's room. Each key's first holder has the key's own name.
+// Registries that keep within a supplier's room.
 
 import interest { Linger, Notice, Registry, Room }
 import /test/rates { at, by_rate, fastest }
@@ -9,11 +9,33 @@ fn heard(edit registry: Sensors, elapsed: Duration) -> List<(Text, Notice<Int>)>
   registry.report(at(elapsed)).into_list()
 }
 
-// Returns a registry whose room is just filled by `keys`, which are held and running at 1.
-fn full_of(keys: [Str], linger: Linger = 30s) -> Sensors {
-  var registry = Sensors.with_room(fastest, room: keys.size, linger)
-  for key in keys { registry.declare(key, key, 1) }
-  expect heard(edit registry, 0s).size == keys.size
+// Returns a registry in which the `running` keys were started at 1. Here and in the next two
+// helpers, a key's holder has the key's own name.
+fn sensors(
+  room: Room,
+  running: [Str] = [],
+  linger: Linger = 30s,
+  is_faster_urgent: Bool = false,
+) -> Sensors {
+  var registry = if is_faster_urgent {
+    Sensors.with_room(fastest, room, linger, urgency: by_rate)
+  } else {
+    Sensors.with_room(fastest, room, linger)
+  }
+
+  for key in running { registry.declare(key, key, 1) }
+  expect heard(edit registry, 0s) == running.map(key => (Text(key), Notice.start(1)))
+  registry
+}
+
+// Returns a full registry in which one key is held, and the others linger until the given times.
+fn lingering(deadlines: [(Str, Duration)], held: Str) -> Sensors {
+  var registry = sensors(room: deadlines.size + 1, running: deadlines.map(pair => pair.0) + [held])
+  for (key, deadline) in deadlines {
+    registry.withdraw(key, key)
+    expect heard(edit registry, deadline - registry.linger).is_empty()
+  }
+
   registry
 }
 
@@ -25,8 +47,14 @@ fn line_up(edit registry: Sensors, arrivals: [(Str, Int)]) {
   }
 }
 
+fn page_declares_its_keys(edit registry: Sensors) {
+  for key in ["a", "b", "c"] { registry.declare("page", key, 1) }
+}
+
+// Waiting
+
 test "a key waits until there's room, and then starts at its present demand" {
-  var registry = full_of(["a"], linger: 0s)
+  var registry = sensors(room: 1, running: ["a"], linger: 0s)
   line_up(edit registry, [("b", 1), ("c", 1)])
   registry.declare("other", "b", 7)
   expect heard(edit registry, 1s).is_empty()
@@ -37,23 +65,15 @@ test "a key waits until there's room, and then starts at its present demand" {
   expect registry.waiting() == ["c"]
 }
 
-test "a newcomer can't pass the line when room comes free" {
-  var registry = full_of(["a"], linger: 0s)
-  line_up(edit registry, [("b", 1)])
-  registry.declare("c", "c", 1)
-  registry.withdraw("a", "a")
-  expect heard(edit registry, 1s) == [("a", :stop), ("b", :start(1))]
-}
-
 test "a running key's changes are reported while others wait" {
-  var registry = full_of(["a"])
+  var registry = sensors(room: 1, running: ["a"])
   line_up(edit registry, [("b", 1)])
   registry.declare("a", "a", 3)
   expect heard(edit registry, 1s) == [("a", :change(1, 3))]
 }
 
 test "the answers about waiting are as of the last report" {
-  var registry = full_of(["a"])
+  var registry = sensors(room: 1, running: ["a"])
   line_up(edit registry, [("b", 1)])
   registry.withdraw("b", "b")
   registry.replace("page", Map.of_pairs([("c", 1), ("d", 1)]))
@@ -65,7 +85,7 @@ test "the answers about waiting are as of the last report" {
 }
 
 test "waiting makes no report due, but an edit of a waiting key does" {
-  var registry = full_of(["a"])
+  var registry = sensors(room: 1, running: ["a"])
   line_up(edit registry, [("b", 1)])
   registry.declare("b", "b", 1)
   expect registry.next_report_at() is :idle
@@ -79,8 +99,26 @@ test "waiting makes no report due, but an edit of a waiting key does" {
   expect heard(edit registry, 1s).is_empty() and registry.next_report_at() is :idle
 }
 
+test "with an urgency function and no room, nothing waits" {
+  var registry = Registry<Int, Int, Int, Int>.new(fastest, linger: 30s, urgency: by_rate)
+  for key in 0..1000 { registry.declare(key, key, key % 7) }
+  expect registry.report(at(0s)).into_list()
+    == List.filled_by(1000, key => (key, Notice.start(key % 7)))
+  expect registry.waiting_count() == 0 and registry.waiting().is_empty()
+}
+
+// The line's order
+
+test "a newcomer can't pass the line when room comes free" {
+  var registry = sensors(room: 1, running: ["a"], linger: 0s)
+  line_up(edit registry, [("b", 1)])
+  registry.declare("c", "c", 1)
+  registry.withdraw("a", "a")
+  expect heard(edit registry, 1s) == [("a", :stop), ("b", :start(1))]
+}
+
 test "a waiting key keeps its place unless a report finds it unheld" {
-  var registry = full_of(["a"])
+  var registry = sensors(room: 1, running: ["a"])
   line_up(edit registry, [("b", 1), ("c", 1)])
   registry.withdraw("b", "b")
   registry.declare("b", "b", 1)
@@ -96,8 +134,78 @@ test "a waiting key keeps its place unless a report finds it unheld" {
   expect registry.waiting_count() == 0 and registry.next_report_at() is :idle
 }
 
+test "the more urgent key goes first, then the longer wait, and a held key never gives way" {
+  var registry = sensors(room: 1, running: ["a"], is_faster_urgent: true)
+  line_up(edit registry, [("b", 5), ("c", 5), ("d", 9)])
+  expect registry.waiting() == ["d", "b", "c"]
+  registry.declare("second", "c", 9)
+  expect heard(edit registry, 1s).is_empty() and registry.waiting() == ["c", "d", "b"]
+  registry.withdraw("a", "a")
+  expect heard(edit registry, 2s) == [("a", :stop), ("c", :start(9))]
+}
+
+test "urgency is judged at the report that has room to give" {
+  var registry = sensors(room: 1, running: ["a"], is_faster_urgent: true)
+  line_up(edit registry, [("b", 9), ("c", 5)])
+  registry.withdraw("a", "a")
+  registry.declare("b", "b", 1)
+  registry.declare("d", "d", 6)
+  expect heard(edit registry, 1s) == [("a", :stop), ("d", :start(6))]
+  expect registry.waiting() == ["c", "b"]
+}
+
+// Ties between keys that join the line together
+
+test "a tooltip that comes and goes doesn't decide which key gets the room" {
+  var registry = sensors(room: 1)
+  key = each("x", "b")
+  registry.declare("tooltip", key, 1)
+  page_declares_its_keys(edit registry)
+  registry.withdraw("tooltip", key)
+  expect heard(edit registry, 0s) == [("a", :start(1))] and registry.waiting() == ["b", "c"]
+}
+
+test "a key goes by its earliest demand that still stands" {
+  var registry = sensors(room: 1)
+  registry.declare("tooltip", "b", 1)
+  page_declares_its_keys(edit registry)
+  expect heard(edit registry, 0s) == [("b", :start(1))] and registry.waiting() == ["a", "c"]
+}
+
+test "changing a demand doesn't make it later" {
+  var registry = sensors(room: 1)
+  page_declares_its_keys(edit registry)
+  if each(true, false) {
+    registry.declare("page", "a", 2)
+  } else {
+    registry.replace("page", Map.of_pairs([("c", 1), ("b", 1), ("a", 2)]))
+  }
+
+  expect heard(edit registry, 0s) == [("a", :start(2))] and registry.waiting() == ["b", "c"]
+}
+
+test "a demand that's withdrawn and declared again goes last" {
+  var registry = sensors(room: 1)
+  page_declares_its_keys(edit registry)
+  registry.withdraw("page", "a")
+  registry.declare("page", "a", 1)
+  expect heard(edit registry, 0s) == [("b", :start(1))] and registry.waiting() == ["c", "a"]
+}
+
+test "a list that scrolls before the report fills from the top" {
+  var registry = Registry<Text, Int, Int, Int, Room>.with_room(fastest, room: 2, linger: 30s)
+  for top in [0, 2] {
+    registry.replace("list", Map.of_pairs(List.filled_by(5, n => (top + n, 1))))
+  }
+
+  expect registry.report(at(0s)) == Map.of_pairs([(2, :start(1)), (3, :start(1))])
+  expect registry.waiting() == [4, 5, 6]
+}
+
+// Lingers that give way
+
 test "a linger that begins in this very report gives way to the first in line" {
-  var registry = full_of(["a", "b"])
+  var registry = sensors(room: 2, running: ["a", "b"])
   registry.declare("c", "c", 1)
   expect heard(edit registry, 1s).is_empty()
   registry.declare("d", "d", 9)
@@ -108,39 +216,29 @@ test "a linger that begins in this very report gives way to the first in line" {
   expect registry.waiting() == ["d"]
 }
 
-// Returns a full registry in which "a" lingers until 40s, "b" lingers until 50s, and "c" is held.
-fn two_lingering() -> Sensors {
-  var registry = full_of(["a", "b", "c"])
-  registry.withdraw("a", "a")
-  expect heard(edit registry, 10s).is_empty()
-  registry.withdraw("b", "b")
-  expect heard(edit registry, 20s).is_empty()
-  registry
-}
-
 test "only the earliest linger gives way to one key, whether or not its time is up" {
-  var registry = two_lingering()
+  var registry = lingering([("a", 40s), ("b", 50s)], held: "c")
   registry.declare("d", "d", 1)
   expect heard(edit registry, each(25s, 40s)) == [("a", :stop), ("d", :start(1))]
   expect registry.lingers_until("b") == at(50s) and registry.next_report_at() == :at(at(50s))
 }
 
 test "a lingering key that's held again doesn't give way" {
-  var registry = two_lingering()
+  var registry = lingering([("a", 40s), ("b", 50s)], held: "c")
   registry.declare("d", "d", 1)
   registry.declare("a", "a", 1)
   expect heard(edit registry, 25s) == [("b", :stop), ("d", :start(1))]
 }
 
 test "interest that comes and goes cuts no linger short" {
-  var registry = two_lingering()
+  var registry = lingering([("a", 40s), ("b", 50s)], held: "c")
   registry.declare("d", "d", 1)
   registry.withdraw("d", "d")
   expect heard(edit registry, 25s).is_empty() and registry.next_report_at() == :at(at(40s))
 }
 
 test "it's the earliest deadline that gives way, and not the oldest linger" {
-  var registry = full_of(["a", "b"])
+  var registry = sensors(room: 2, running: ["a", "b"])
   registry.withdraw("a", "a")
   expect heard(edit registry, 10s).is_empty()
   registry.withdraw("b", "b")
@@ -149,7 +247,7 @@ test "it's the earliest deadline that gives way, and not the oldest linger" {
 }
 
 test "a linger that would never end still gives way" {
-  var registry = full_of(["a"], linger: Duration.from_seconds(Int.max_value()))
+  var registry = sensors(room: 1, running: ["a"], linger: Duration.from_seconds(Int.max_value()))
   registry.withdraw("a", "a")
   expect heard(edit registry, 1s).is_empty()
   registry.declare("b", "b", 1)
@@ -157,7 +255,7 @@ test "a linger that would never end still gives way" {
 }
 
 test "an early stop comes before a change that was made earlier" {
-  var registry = two_lingering()
+  var registry = lingering([("a", 40s), ("b", 50s)], held: "c")
   registry.declare("c", "c", 2)
   registry.declare("d", "d", 1)
   expect heard(edit registry, 25s) == [("a", :stop), ("c", :change(1, 2)), ("d", :start(1))]
@@ -183,45 +281,30 @@ test "a scrolling list stays within its room, and no row waits" {
   expect registry.supplied.keys().sorted() == List.filled_by(100, n => 1140 + n)
 }
 
-// Returns a registry with room for one key, in which "a" is held and running, and faster keys are
-// more urgent.
-fn urgent_by_rate() -> Sensors {
-  var registry = Sensors.with_room(fastest, room: 1, linger: 30s, urgency: by_rate)
-  registry.declare("a", "a", 1)
-  expect heard(edit registry, 0s) == [("a", :start(1))]
-  registry
+// Returns which of three keys with the same deadline gives way, if a tooltip wants `passing` while
+// they're withdrawn.
+fn gives_way(passing: [Str]) -> Text {
+  var registry = sensors(room: 3)
+  page_declares_its_keys(edit registry)
+  expect heard(edit registry, 0s).size == 3
+  for key in passing { registry.declare("tooltip", key, 1) }
+  for key in ["a", "b", "c"] { registry.withdraw("page", key) }
+  for key in passing { registry.withdraw("tooltip", key) }
+  expect heard(edit registry, 10s).is_empty()
+  registry.declare("d", "d", 1)
+  [(stopped, :stop), ("d", :start(1))] = heard(edit registry, 11s) else panic("d needs one stop")
+  expect registry.next_report_at() == :at(at(40s))
+  stopped
 }
 
-test "the more urgent key goes first, then the longer wait, and a held key never gives way" {
-  var registry = urgent_by_rate()
-  line_up(edit registry, [("b", 5), ("c", 5), ("d", 9)])
-  expect registry.waiting() == ["d", "b", "c"]
-  registry.declare("second", "c", 9)
-  expect heard(edit registry, 1s).is_empty() and registry.waiting() == ["c", "d", "b"]
-  registry.withdraw("a", "a")
-  expect heard(edit registry, 2s) == [("a", :stop), ("c", :start(9))]
+test "a tooltip that comes and goes doesn't decide which linger gives way" {
+  expect gives_way([each("x", "a", "b", "c")]) == gives_way([])
 }
 
-test "urgency is judged at the report that has room to give" {
-  var registry = urgent_by_rate()
-  line_up(edit registry, [("b", 9), ("c", 5)])
-  registry.withdraw("a", "a")
-  registry.declare("b", "b", 1)
-  registry.declare("d", "d", 6)
-  expect heard(edit registry, 1s) == [("a", :stop), ("d", :start(6))]
-  expect registry.waiting() == ["c", "b"]
-}
-
-test "with an urgency function and no room, nothing waits" {
-  var registry = Registry<Int, Int, Int, Int>.new(fastest, linger: 30s, urgency: by_rate)
-  for key in 0..1000 { registry.declare(key, key, key % 7) }
-  expect registry.report(at(0s)).into_list()
-    == List.filled_by(1000, key => (key, Notice.start(key % 7)))
-  expect registry.waiting_count() == 0 and registry.waiting().is_empty()
-}
+// Raising the room
 
 test "more room starts as many waiting keys as fit, in the line's order" {
-  var registry = full_of(["a", "b"])
+  var registry = sensors(room: 2, running: ["a", "b"])
   line_up(edit registry, [("c", 1), ("d", 1), ("e", 1)])
   registry.set_room(4)
   expect registry.next_report_at() is :at_once and registry.waiting() == ["c", "d", "e"]
@@ -230,33 +313,32 @@ test "more room starts as many waiting keys as fit, in the line's order" {
 }
 
 test "new room goes to the most urgent key, even one that's declared after the call" {
-  var registry = urgent_by_rate()
+  var registry = sensors(room: 1, running: ["a"], is_faster_urgent: true)
   line_up(edit registry, [("b", 5), ("c", 2)])
   registry.set_room(2)
   registry.declare("d", "d", 9)
   expect heard(edit registry, 1s) == [("d", :start(9))] and registry.waiting() == ["b", "c"]
 }
 
-// Returns a full registry in which "a", "b" and "c" linger until 40s, 50s and 55s, and "d" is held.
-fn three_lingering() -> Sensors {
-  var registry = full_of(["a", "b", "c", "d"])
-  for (key, elapsed) in [("a", 10s), ("b", 20s), ("c", 25s)] {
-    registry.withdraw(key, key)
-    expect heard(edit registry, elapsed).is_empty()
-  }
-
-  registry
+test "a room that's raised and put back starts no key" {
+  var registry = sensors(room: 1, running: ["a"])
+  line_up(edit registry, [("b", 1), ("c", 1)])
+  registry.set_room(3)
+  registry.set_room(1)
+  expect heard(edit registry, 1s).is_empty() and registry.waiting() == ["b", "c"]
 }
 
+// Lowering the room
+
 test "less room cuts the earliest lingers short, and no more than it must" {
-  var registry = three_lingering()
+  var registry = lingering([("a", 40s), ("b", 50s), ("c", 55s)], held: "d")
   registry.set_room(2)
   expect heard(edit registry, 26s) == [("a", :stop), ("b", :stop)]
   expect registry.lingers_until("c") == at(55s) and registry.next_report_at() == :at(at(55s))
 }
 
 test "one report gives room back, and makes room for a newcomer" {
-  var registry = three_lingering()
+  var registry = lingering([("a", 40s), ("b", 50s), ("c", 55s)], held: "d")
   is_declared_first = each(true, false)
   if is_declared_first { registry.declare("e", "e", 1) }
   registry.set_room(3)
@@ -266,7 +348,7 @@ test "one report gives room back, and makes room for a newcomer" {
 }
 
 test "a key that's held again after the room is lowered isn't given back" {
-  var registry = three_lingering()
+  var registry = lingering([("a", 40s), ("b", 50s), ("c", 55s)], held: "d")
   registry.set_room(2)
   registry.declare("a", "a", 1)
   expect heard(edit registry, 26s) == [("b", :stop), ("c", :stop)]
@@ -274,35 +356,27 @@ test "a key that's held again after the room is lowered isn't given back" {
 }
 
 test "a linger whose time is up counts toward the surplus" {
-  var registry = three_lingering()
+  var registry = lingering([("a", 40s), ("b", 50s), ("c", 55s)], held: "d")
   registry.set_room(3)
   expect heard(edit registry, 40s) == [("a", :stop)] and registry.next_report_at() == :at(at(50s))
 }
 
 test "setting the room that's already there makes no report due" {
-  var registry = three_lingering()
+  var registry = lingering([("a", 40s), ("b", 50s), ("c", 55s)], held: "d")
   registry.set_room(4)
   expect registry.next_report_at() == :at(at(40s))
 }
 
 test "a room that's lowered and put back ends no linger" {
-  var registry = three_lingering()
+  var registry = lingering([("a", 40s), ("b", 50s), ("c", 55s)], held: "d")
   registry.set_room(2)
   registry.set_room(4)
   expect registry.next_report_at() is :at_once
   expect heard(edit registry, 26s).is_empty() and registry.next_report_at() == :at(at(40s))
 }
 
-test "a room that's raised and put back starts no key" {
-  var registry = full_of(["a"])
-  line_up(edit registry, [("b", 1), ("c", 1)])
-  registry.set_room(3)
-  registry.set_room(1)
-  expect heard(edit registry, 1s).is_empty() and registry.waiting() == ["b", "c"]
-}
-
 test "held keys outlast a room that's too small, and the surplus goes back as they're let go" {
-  var registry = full_of(["a", "b", "c"])
+  var registry = sensors(room: 3, running: ["a", "b", "c"])
   line_up(edit registry, [("d", 1)])
   registry.set_room(1)
   registry.declare("a", "a", 2)
@@ -318,7 +392,7 @@ test "held keys outlast a room that's too small, and the surplus goes back as th
 }
 
 test "keys that are held again after the call outlast the room too" {
-  var registry = three_lingering()
+  var registry = lingering([("a", 40s), ("b", 50s), ("c", 55s)], held: "d")
   registry.set_room(2)
   for key in ["a", "b"] { registry.declare(key, key, 1) }
   expect heard(edit registry, 26s) == [("c", :stop)] and registry.next_report_at() is :idle
@@ -328,8 +402,10 @@ test "keys that are held again after the call outlast the room too" {
   expect heard(edit registry, 27s) is [(_, :stop)] and registry.next_report_at() == :at(at(57s))
 }
 
+// Lifting the limit
+
 test "the limit can be lifted, and set again" {
-  var registry = full_of(["a"])
+  var registry = sensors(room: 1, running: ["a"])
   line_up(edit registry, [("b", 1), ("c", 1)])
   registry.lift_limit()
   expect registry.next_report_at() is :at_once
@@ -343,7 +419,7 @@ test "the limit can be lifted, and set again" {
 }
 
 test "the report that lifts the limit takes in edits to the line, and keeps to its order" {
-  var registry = urgent_by_rate()
+  var registry = sensors(room: 1, running: ["a"], is_faster_urgent: true)
   line_up(edit registry, [("b", 5), ("c", 4), ("d", 3)])
   registry.withdraw("c", "c")
   registry.lift_limit()
@@ -369,77 +445,4 @@ test "a registry that can't have a room has no limit to lift" {
   var registry = Registry<Text, Text, Int, Int>.new(fastest)
   registry.lift_limit()
   expect registry.next_report_at() is :idle
-}
-
-// Returns an empty registry with room for one key.
-fn room_for_one() -> Sensors { Sensors.with_room(fastest, room: 1, linger: 30s) }
-
-fn page_declares_its_keys(edit registry: Sensors) {
-  for key in ["a", "b", "c"] { registry.declare("page", key, 1) }
-}
-
-test "a tooltip that comes and goes doesn't decide which key gets the room" {
-  var registry = room_for_one()
-  key = each("x", "b")
-  registry.declare("tooltip", key, 1)
-  page_declares_its_keys(edit registry)
-  registry.withdraw("tooltip", key)
-  expect heard(edit registry, 0s) == [("a", :start(1))] and registry.waiting() == ["b", "c"]
-}
-
-test "a key goes by its earliest demand that still stands" {
-  var registry = room_for_one()
-  registry.declare("tooltip", "b", 1)
-  page_declares_its_keys(edit registry)
-  expect heard(edit registry, 0s) == [("b", :start(1))] and registry.waiting() == ["a", "c"]
-}
-
-test "changing a demand doesn't make it later" {
-  var registry = room_for_one()
-  page_declares_its_keys(edit registry)
-  if each(true, false) {
-    registry.declare("page", "a", 2)
-  } else {
-    registry.replace("page", Map.of_pairs([("c", 1), ("b", 1), ("a", 2)]))
-  }
-
-  expect heard(edit registry, 0s) == [("a", :start(2))] and registry.waiting() == ["b", "c"]
-}
-
-test "a demand that's withdrawn and declared again goes last" {
-  var registry = room_for_one()
-  page_declares_its_keys(edit registry)
-  registry.withdraw("page", "a")
-  registry.declare("page", "a", 1)
-  expect heard(edit registry, 0s) == [("b", :start(1))] and registry.waiting() == ["c", "a"]
-}
-
-test "a list that scrolls before the report fills from the top" {
-  var registry = Registry<Text, Int, Int, Int, Room>.with_room(fastest, room: 2, linger: 30s)
-  for top in [0, 2] {
-    registry.replace("list", Map.of_pairs(List.filled_by(5, n => (top + n, 1))))
-  }
-
-  expect registry.report(at(0s)) == Map.of_pairs([(2, :start(1)), (3, :start(1))])
-  expect registry.waiting() == [4, 5, 6]
-}
-
-// Returns which of three keys with the same deadline gives way, if a tooltip wants `passing` while
-// they're withdrawn.
-fn gives_way(passing: [Str]) -> Text {
-  var registry = Sensors.with_room(fastest, room: 3, linger: 30s)
-  page_declares_its_keys(edit registry)
-  expect heard(edit registry, 0s).size == 3
-  for key in passing { registry.declare("tooltip", key, 1) }
-  for key in ["a", "b", "c"] { registry.withdraw("page", key) }
-  for key in passing { registry.withdraw("tooltip", key) }
-  expect heard(edit registry, 10s).is_empty()
-  registry.declare("d", "d", 1)
-  [(stopped, :stop), ("d", :start(1))] = heard(edit registry, 11s) else panic("d needs one stop")
-  expect registry.next_report_at() == :at(at(40s))
-  stopped
-}
-
-test "a tooltip that comes and goes doesn't decide which linger gives way" {
-  expect gives_way([each("x", "a", "b", "c")]) == gives_way([])
 }
