@@ -134,6 +134,18 @@ test "a holder who withdraws everything leaves the others as they were" {
   expect registry.report(at(0s)).into_list() == [("rain", :stop), ("wind", :change(9, 5))]
 }
 
+test "a key keeps the demands of the few holders who stay when a crowd leaves" {
+  var registry = Registry<Int, Text, Int, Int>.new(fastest, linger: 30s)
+  for holder in 0..1000 { registry.declare(holder, "wind", holder + 1) }
+  expect registry.report(at(0s)).into_list() == [("wind", :start(1000))]
+  for holder in 0..1000 {
+    if holder is not (10 | 500 | 990) { registry.withdraw(holder, "wind") }
+  }
+
+  expect registry.report(at(1s)).into_list() == [("wind", :change(1000, 991))]
+  expect registry.holders_of("wind") == [10, 500, 990]
+}
+
 // Returns a registry in which "wind" was supplied at 5, and was found unwanted at 10s.
 fn lingering_wind(linger: Linger = 30s) -> Registry<Text, Text, Int, Int> {
   var registry = sensors(linger)
@@ -340,7 +352,7 @@ test "a Set takes the place of an equal one in another order" {
   expect registry.report(at(1s)).into_list() == [("wind", :change("a,b", "b,a"))]
 }
 
-fn first_wins(fields: [Set<Text>]) -> Set<Text> { fields[0] }
+fn first_wins<D: Copy + Owned>(demands: [D]) -> D { demands[0] }
 
 test "a combined demand that's equal to the supplied one isn't a change" {
   var registry = Registry<Int, Text, Set<Text>, Set<Text>>.new(first_wins)
@@ -348,6 +360,16 @@ test "a combined demand that's equal to the supplied one isn't a change" {
   _ = registry.report(at(0s))
   registry.declare(0, "wind", Set.of(["b", "a"]))
   expect registry.report(at(1s)).is_empty()
+}
+
+test "when 0.0 becomes -0.0, a report is due but the supplier keeps what it heard" {
+  var registry = Registry<Int, Text, F64, F64>.new(first_wins, linger: 30s)
+  registry.declare(0, "a", 0.0)
+  expect registry.report(at(0s)).into_list() == [("a", :start(0.0))]
+  registry.declare(0, "a", -0.0)
+  expect registry.next_report_at() is :at_once
+  expect registry.report(at(1s)).is_empty()
+  expect registry.combined("a")?.bits() == (-0.0).bits() and registry.supplied["a"].bits() == 0
 }
 
 fn all_fields(demands: [SortedSet<Text>]) -> SortedSet<Text> {

@@ -4,6 +4,7 @@ import interest { Linger, Notice, Registry, Room }
 import /test/rates { at, by_rate, fastest }
 
 type Sensors = Registry<Text, Text, Int, Int, Room>
+type Rows = Registry<Text, Int, Int, Int, Room>
 
 fn heard(edit registry: Sensors, elapsed: Duration) -> List<(Text, Notice<Int>)> {
   registry.report(at(elapsed)).into_list()
@@ -49,6 +50,11 @@ fn line_up(edit registry: Sensors, arrivals: [(Str, Int)]) {
 
 fn page_declares_its_keys(edit registry: Sensors) {
   for key in ["a", "b", "c"] { registry.declare("page", key, 1) }
+}
+
+// A list of `count` rows in ascending order, each at a rate of 1.
+fn rows_from(top: Int, count: Size) -> Map<Int, Int> {
+  Map.of_pairs(List.filled_by(count, n => (top + n, 1)))
 }
 
 // Waiting
@@ -193,13 +199,42 @@ test "a demand that's withdrawn and declared again goes last" {
 }
 
 test "a list that scrolls before the report fills from the top" {
-  var registry = Registry<Text, Int, Int, Int, Room>.with_room(fastest, room: 2, linger: 30s)
-  for top in [0, 2] {
-    registry.replace("list", Map.of_pairs(List.filled_by(5, n => (top + n, 1))))
-  }
-
+  var registry = Rows.with_room(fastest, room: 2, linger: 30s)
+  for top in [0, 2] { registry.replace("list", rows_from(top, 5)) }
   expect registry.report(at(0s)) == Map.of_pairs([(2, :start(1)), (3, :start(1))])
   expect registry.waiting() == [4, 5, 6]
+}
+
+test "rows that a list still has keep their turns, unless it withdraws everything first" {
+  var registry = Rows.with_room(fastest, room: 2, linger: 30s)
+  is_afresh = each(false, true)
+  registry.replace("list", rows_from(2, 5))
+  if is_afresh { registry.withdraw_all("list") }
+  registry.replace("list", rows_from(0, 5))
+  (first, second, line) = if is_afresh { (0, 1, [2, 3, 4]) } else { (2, 3, [4, 0, 1]) }
+  expect registry.report(at(0s)).into_list() == [(first, :start(1)), (second, :start(1))]
+  expect registry.waiting() == line
+}
+
+test "a waiting key keeps its place when the demand that won it is withdrawn" {
+  var registry = sensors(room: 1, running: ["a"])
+  registry.declare("tooltip", "c", 1)
+  for key in ["b", "c"] { registry.declare("page", key, 1) }
+  expect heard(edit registry, 1s).is_empty() and registry.waiting() == ["c", "b"]
+  registry.withdraw("tooltip", "c")
+  expect registry.next_report_at() is :at_once
+  expect heard(edit registry, 2s).is_empty() and registry.waiting() == ["c", "b"]
+}
+
+test "demands keep their turns when nearly all of their holder's others are withdrawn" {
+  var registry = Rows.with_room(fastest, room: 1, linger: 30s)
+  for key in reverse 0..1000 { registry.declare("list", key, 1) }
+  for key in 0..1000 {
+    if key is not (10 | 500 | 990) { registry.withdraw("list", key) }
+  }
+
+  expect registry.report(at(0s)).into_list() == [(990, :start(1))]
+  expect registry.waiting() == [500, 10]
 }
 
 // Lingers that give way
@@ -262,12 +297,10 @@ test "an early stop comes before a change that was made earlier" {
 }
 
 test "a scrolling list stays within its room, and no row waits" {
-  var registry = Registry<Text, Int, Int, Int, Room>.with_room(fastest, room: 100, linger: 30s)
+  var registry = Rows.with_room(fastest, room: 100, linger: 30s)
   var starts = 0, stops = 0
   for second in 0..120 {
-    var rows = Map<Int, Int>()
-    for row in 10 * second..10 * second + 50 { rows[row] = 1 }
-    registry.replace("list", rows)
+    registry.replace("list", rows_from(10 * second, 50))
     for _, notice in registry.report(at(second * 1s)) {
       if notice is :start(_) { starts += 1 }
       if notice is :stop { stops += 1 }
@@ -418,6 +451,17 @@ test "the limit can be lifted, and set again" {
   expect heard(edit registry, 2s).is_empty() and registry.waiting() == ["d"]
 }
 
+test "a limit that's lifted and put back starts no key" {
+  var registry = sensors(room: 1)
+  page_declares_its_keys(edit registry)
+  expect heard(edit registry, 0s) == [("a", :start(1))]
+  registry.lift_limit()
+  registry.set_room(1)
+  expect registry.next_report_at() is :at_once
+  expect heard(edit registry, 1s).is_empty() and registry.waiting() == ["b", "c"]
+  expect registry.next_report_at() is :idle
+}
+
 test "the report that lifts the limit takes in edits to the line, and keeps to its order" {
   var registry = sensors(room: 1, running: ["a"], is_faster_urgent: true)
   line_up(edit registry, [("b", 5), ("c", 4), ("d", 3)])
@@ -445,4 +489,30 @@ test "a registry that can't have a room has no limit to lift" {
   var registry = Registry<Text, Text, Int, Int>.new(fastest)
   registry.lift_limit()
   expect registry.next_report_at() is :idle
+}
+
+// When the user's functions are called
+
+fn never_asked(_rate: Int) -> Int { panic("no key needs an urgency") }
+
+test "the urgency function isn't called while there has never been a room" {
+  var registry = Sensors.new(fastest, linger: 30s, urgency: never_asked)
+  registry.declare("page", "a", 1)
+  expect heard(edit registry, 0s) == [("a", :start(1))]
+  registry.declare("page", "a", 2)
+  expect heard(edit registry, 1s) == [("a", :change(1, 2))]
+}
+
+fn fastest_unless_zero(rates: [Int]) -> Int {
+  if rates.has(0) { panic("a rate of 0 was combined") }
+  fastest(rates)
+}
+
+test "a demand that's changed or withdrawn before the report is never combined" {
+  var registry = Sensors.with_room(fastest_unless_zero, room: 1, linger: 30s)
+  registry.declare("page", "a", 0)
+  registry.declare("page", "a", 3)
+  registry.declare("page", "b", 0)
+  registry.withdraw("page", "b")
+  expect heard(edit registry, 0s) == [("a", :start(3))] and registry.waiting().is_empty()
 }
