@@ -1,31 +1,10 @@
 // Compares the registry with a slow model, which looks at every key afresh in each report.
 
-import interest { Comparable, Limit, NextReport, Notice, Registry, Room, Unlimited }
-import random
-
-const holders = 3
-const keys = 4
-const choices = 4
-const nan = 0.0 / 0.0
-
-type Holder = Int where 0 <= it < holders
-type Sensor = Int where 0 <= it < keys
-type Seconds = Int where 0 <= it <= 4
-type SmallRoom = Int where 1 <= it <= keys
-
-// Picks one of the demands or the rooms that a test offers.
-type Choice = Int where 0 <= it < choices
-
-// The clock mostly goes forward, but a caller can pass any time.
-type Tick = Int where -1 <= it <= 3
-
-type Step =
-  | declare(Holder, Sensor, Choice)
-  | withdraw(Holder, Sensor)
-  | replace(Holder, List<(Sensor, Choice)>)
-  | withdraw_all(Holder)
-  | set_room(Choice)
-  | report(Tick)
+import interest { Comparable, Limit, NextReport, Notice, Registry, Room }
+import ./runs {
+  Choice, Report, Rule, Seconds, Sensor, Setup, Step, changing_rooms, choices, holders, ints, keys,
+  long_run, long_run_with_rooms, uneven_urgency, urgency_if, without_room,
+}
 
 // The model tells values apart by how they print, so that it shares no code with the registry.
 // That shows a NaN and a Set's order. The two zeros print alike, so `period_and_total` shows those.
@@ -199,6 +178,15 @@ fn expect_same_entries<T: Shown + Copy>(found: Map<Int, T>, expected: Map<Int, T
   for key, value in expected { expect printed<T>(found.get(key)) == printed(some(value)) }
 }
 
+// Makes the model's own report. One that wasn't due has to say nothing, and alter no linger.
+fn Model.expect_same_report(edit self, now: MonotonicTime, notices: Map<Int, Notice<C>>) {
+  next = @next_report_at()
+  is_due = next is :at_once or (next is :at(time) and time <= now)
+  was_unwanted_since = copy @unwanted_since
+  expect_same_entries(notices, @report(now, notices.keys()))
+  expect is_due or (notices.is_empty() and @unwanted_since == was_unwanted_since)
+}
+
 fn Model.expect_same<D, C, R: Limit + Plain>(self, registry: Registry<Int, Int, D, C, R>) {
   expect_same_entries(registry.supplied, @supplied)
   expect registry.next_report_at() == @next_report_at() and registry.room?.most_keys() == @room
@@ -222,113 +210,102 @@ fn Model.expect_same<D, C, R: Limit + Plain>(self, registry: Registry<Int, Int, 
   }
 }
 
-fn all_equal<C>(_combined: C) -> Int { 0 }
-
-fn compare<D: Comparable + Shown + Copy + Owned, C: Comparable + Shown + Copy + Owned, R: Limit + Plain>(
-  offered: [D; choices],
-  take combine: fn([D]) -> C,
-  linger: Duration,
+fn expect_model_agrees<D: Comparable + Shown + Copy + Owned, C: Comparable + Shown + Copy + Owned, R: Limit + Plain>(
+  setup: Setup<D, C, R>,
   steps: [Step],
-  limit: R = Unlimited {},
-  take urgency: fn(C) -> Int = all_equal,
-  later_rooms: [R?] = [],
 ) {
-  var registry = Registry<Int, Int, D, C, R>.with_room(combine, limit, linger, urgency)
-  room = limit.most_keys()
-  var model = Model<D, C> { offered, combine, linger, room, urgency }, running = Map<Int, C>()
-  var now = MonotonicTime.distant_past() + 24h
-  for step in steps {
+  var running = Map<Int, C>()
+  var model = Model<D, C> {
+    offered: setup.offered,
+    combine: setup.combine,
+    linger: setup.linger,
+    room: setup.first_room?.most_keys(),
+    urgency: setup.urgency,
+  }
+
+  setup.run(steps, (step, registry, report) => {
     match step {
-      :declare(holder, key, choice) => {
-        registry.declare(holder, key, offered[choice])
-        model.set(holder, key, choice)
-      }
-      :withdraw(holder, key) => {
-        registry.withdraw(holder, key)
-        model.set(holder, key, none)
-      }
-      :replace(holder, list) => {
-        demands = list.map(((key, choice)) => (Int(key), offered[choice]))
-        registry.replace(holder, Map.of_pairs(demands))
-        model.replace(holder, list)
-      }
-      :withdraw_all(holder) => {
-        registry.withdraw_all(holder)
-        model.replace(holder, [])
-      }
-      :set_room(choice) => {
-        // A test that offers no other rooms sets the one that it began with.
-        later: R? = if later_rooms.is_empty() { limit } else { later_rooms[choice] }
-        if later is some(next) { registry.set_room(next) } else { registry.lift_limit() }
-        model.set_room(later?.most_keys())
-      }
-      :report(tick) => {
-        now += Duration.from_seconds(tick)
-        next = registry.next_report_at()
-        is_due = next is :at_once or (next is :at(time) and time <= now)
-        was_unwanted_since = copy model.unwanted_since
-        notices = registry.report(now)
-        expect_same_entries(notices, model.report(now, notices.keys()))
-        expect is_due or (notices.is_empty() and model.unwanted_since == was_unwanted_since)
+      :declare(holder, key, choice) => model.set(holder, key, choice)
+      :withdraw(holder, key) => model.set(holder, key, none)
+      :replace(holder, list) => model.replace(holder, list)
+      :withdraw_all(holder) => model.replace(holder, [])
+      :set_room(choice) => model.set_room(setup.rooms[choice]?.most_keys())
+      :report(_) => {
+        Report { now, notices } = report else panic("the step was a report")
+        model.expect_same_report(now, notices)
         hear(edit running, model.most_keys(), notices)
         expect_same_entries(running, registry.supplied)
       }
     }
 
     model.expect_same(registry)
-  }
+  })
 }
 
-// `fastest` hides most changes of demand, and `in_order` shows them all, and their order too.
-type Rule = fastest | in_order
+type SmallRoom = Int where 1 <= it <= keys
 
-fn combine_rates(rates: [Int], rule: Rule) -> List<Int> {
-  match rule {
-    :fastest => [rates.max() else panic("there's always a demand")]
-    :in_order => copy rates
-  }
+test "the model agrees on Ints" (rule: Rule, linger: Seconds, steps: List<Step>) {
+  expect_model_agrees(ints(rule, linger * 1s), steps)
 }
 
-fn compare_ints(rule: Rule, linger: Duration, steps: [Step]) {
-  compare([1, 2, 3, 4], combine_rates(_, rule), linger, steps)
+test "the model agrees on Ints in a long run, where keys are often unwanted" {
+  expect_model_agrees(ints(each(Rule.all), each(0s, 1s, 4s)), long_run())
 }
 
-// Urgencies often tie, can be negative, and may fall when a holder joins.
-fn uneven_urgency(rates: List<Int>) -> Int { rates.sum() % 3 - 1 }
-
-fn compare_with_room(rule: Rule, linger: Duration, room: Room, is_urgent: Bool, steps: [Step]) {
-  if is_urgent {
-    compare(
-      [1, 2, 3, 4],
-      combine_rates(_, rule),
-      linger,
-      steps,
-      limit: room,
-      urgency: uneven_urgency,
-    )
-  } else {
-    compare([1, 2, 3, 4], combine_rates(_, rule), linger, steps, limit: room)
-  }
+test "the model agrees when there's a room" (
+  rule: Rule,
+  linger: Seconds,
+  room: SmallRoom,
+  is_urgent: Bool,
+  steps: List<Step>,
+) {
+  expect_model_agrees(ints(rule, linger * 1s).with_room(room, urgency_if(is_urgent)), steps)
 }
 
-fn compare_with_changing_room(rule: Rule, linger: Duration, first: Room, steps: [Step]) {
-  later_rooms: [Room?; choices] = [1, 2, 3, none]
-  compare(
-    [1, 2, 3, 4],
-    combine_rates(_, rule),
-    linger,
-    steps,
-    limit: first,
-    urgency: uneven_urgency,
-    later_rooms: later_rooms,
-  )
+test "the model agrees in a long run with a room, where keys often wait" {
+  setup = ints(each(Rule.all), each(0s, 4s)).with_room(each(1, 2, 3), urgency_if(each(true, false)))
+  expect_model_agrees(setup, long_run())
 }
+
+test "the model agrees when the room changes" (
+  rule: Rule,
+  linger: Seconds,
+  first: SmallRoom,
+  steps: List<Step>,
+) {
+  setup = ints(rule, linger * 1s).with_room(first, uneven_urgency, changing_rooms)
+  expect_model_agrees(setup, steps)
+}
+
+test "the model agrees in a long run where the room changes often, or now and then" {
+  setup = ints(each(Rule.all), each(0s, 4s)).with_room(2, uneven_urgency, changing_rooms)
+  expect_model_agrees(setup, long_run_with_rooms(each(3, 20)))
+}
+
+const nan = 0.0 / 0.0
 
 // The period tells the two zeros apart, and can change while the total stays a NaN.
 fn period_and_total(rates: [F64]) -> (F64, F64) { (1.0 / rates[0], rates.sum()) }
 
-fn compare_floats(linger: Duration, steps: [Step]) {
-  compare([0.0, -0.0, 1.0, nan], period_and_total, linger, steps)
+// The two zeros have opposite periods.
+fn sign_of_period(combined: (F64, F64)) -> Int {
+  if combined.0 < 0.0 { -1 } else { 1 }
+}
+
+fn floats(linger: Duration) -> Setup<F64, (F64, F64)> {
+  without_room([0.0, -0.0, 1.0, nan], period_and_total, linger)
+}
+
+test "the model agrees on floats, with both zeros and a NaN" (linger: Seconds, steps: List<Step>) {
+  expect_model_agrees(floats(linger * 1s), steps)
+}
+
+test "the model agrees on floats in a long run" {
+  expect_model_agrees(floats(each(0s, 4s)), long_run())
+}
+
+test "the model agrees on floats in a long run with a room" {
+  expect_model_agrees(floats(4s).with_room(2, sign_of_period), long_run())
 }
 
 // The text shows the order of the last holder's fields, and the union may be equal in any order.
@@ -336,216 +313,23 @@ fn last_and_union(demands: [Set<Text>]) -> (Text, Set<Text>) {
   (demands[demands.size - 1].keys().join(","), Set.of(demands.flat_map(fields => fields.keys())))
 }
 
-fn compare_sets(linger: Duration, steps: [Step]) {
-  offered: [Set<Text>; choices] = [
+fn sets(linger: Duration) -> Setup<Set<Text>, (Text, Set<Text>)> {
+  demands: [Set<Text>; choices] = [
     Set.of(["a"]),
     Set.of(["b"]),
     Set.of(["a", "b"]),
     Set.of(["b", "a"]),
   ]
-  compare(offered, last_and_union, linger, steps)
+  without_room(demands, last_and_union, linger)
 }
 
-test "the registry agrees with the model" (rule: Rule, linger: Seconds, steps: List<Step>) {
-  compare_ints(rule, Duration.from_seconds(linger), steps)
-}
-
-test "it agrees when there's a room" (
-  rule: Rule,
-  linger: Seconds,
-  room: SmallRoom,
-  is_urgent: Bool,
-  steps: List<Step>,
-) {
-  compare_with_room(rule, Duration.from_seconds(linger), room, is_urgent, steps)
-}
-
-test "it agrees when the room changes" (
-  rule: Rule,
-  linger: Seconds,
-  first: SmallRoom,
-  steps: List<Step>,
-) {
-  compare_with_changing_room(rule, Duration.from_seconds(linger), first, steps)
-}
-
-test "it agrees on floats, with both zeros and a NaN" (linger: Seconds, steps: List<Step>) {
-  compare_floats(Duration.from_seconds(linger), steps)
-}
-
-test "it agrees on Sets that are equal, but in different orders" (
+test "the model agrees on Sets that are equal, but in different orders" (
   linger: Seconds,
   steps: List<Step>,
 ) {
-  compare_sets(Duration.from_seconds(linger), steps)
+  expect_model_agrees(sets(linger * 1s), steps)
 }
 
-// Generated runs are short, so few of their keys live long enough to linger twice.
-fn long_run(seed: Int = 7) -> List<Step> {
-  var rng = random.new(seed), steps = List<Step>()
-  for _ in 0..3000 {
-    holder = rng.below(holders)
-    key = rng.below(keys)
-    choice = rng.below(choices)
-    steps.push(match rng.below(8) {
-      0 | 1 => :declare(holder, key, choice)
-      2 => :withdraw(holder, key)
-      3 => :replace(holder, [(key, choice), (rng.below(keys), 0)])
-      4 => :withdraw_all(holder)
-      else => :report(rng.below(5) - 1)
-    })
-  }
-
-  steps
-}
-
-test "it agrees over a long run in which keys are often unwanted" {
-  compare_ints(each(Rule.all), each(0s, 1s, 4s), long_run())
-}
-
-test "it agrees over a long run of floats" { compare_floats(each(0s, 4s), long_run()) }
-test "it agrees over a long run of Sets" { compare_sets(each(0s, 4s), long_run()) }
-
-test "it agrees over a long run in which keys often wait" {
-  compare_with_room(each(Rule.all), each(0s, 4s), each(1, 2, 3), each(true, false), long_run())
-}
-
-// Sets the room about once in every `gap` steps.
-fn long_run_with_rooms(gap: Int, seed: Int = 7) -> List<Step> {
-  var rng = random.new(11), steps = List<Step>()
-  for step in long_run(seed) {
-    if rng.below(gap) == 0 { steps.push(:set_room(rng.below(choices))) }
-    steps.push(step)
-  }
-
-  steps
-}
-
-test "it agrees over a long run in which the room changes often, or now and then" {
-  compare_with_changing_room(each(Rule.all), each(0s, 4s), 2, long_run_with_rooms(each(3, 20)))
-}
-
-// The two zeros have opposite periods.
-fn sign_of_period(combined: (F64, F64)) -> Int {
-  if combined.0 < 0.0 { -1 } else { 1 }
-}
-
-test "it agrees over a long run of floats that wait" {
-  room: Room = 2
-  compare(
-    [0.0, -0.0, 1.0, nan],
-    period_and_total,
-    4s,
-    long_run(),
-    limit: room,
-    urgency: sign_of_period,
-  )
-}
-
-// Whether a step leaves a holder with no demand on a key.
-fn Step.ends(self, holder: Int, key: Int) -> Bool {
-  match self {
-    :withdraw(who, which) => who == holder and which == key
-    :replace(who, list) => who == holder and not list.any(entry => entry.0 == key)
-    :withdraw_all(who) => who == holder
-    else => false
-  }
-}
-
-// Whether a demand is gone again before the first report in `later`.
-fn is_passing(holder: Int, key: Int, later: [Step]) -> Bool {
-  later.first_where(step => step is :report(_) or step.ends(holder, key)) is some(step)
-    and step is not :report(_)
-}
-
-// Leaves out every demand that comes and goes between two reports.
-fn without_passing_interest(steps: [Step]) -> List<Step> {
-  var kept = List<Step>(), standing = Set<(Int, Int)>()
-  for at, step in steps {
-    later = steps[at + 1..]
-    match step {
-      :declare(holder, key, _) => {
-        if not standing.has((holder, key)) and is_passing(holder, key, later) { continue }
-        standing.add((holder, key))
-        kept.push(step)
-      }
-      :replace(holder, list) => {
-        lasting = list.filter(((key, _)) => {
-          standing.has((holder, key)) or not is_passing(holder, key, later)
-        })
-
-        for (key, _) in lasting { standing.add((holder, key)) }
-        kept.push(:replace(holder, lasting))
-      }
-      else => kept.push(step)
-    }
-
-    standing.retain(((holder, key)) => not step.ends(holder, key))
-  }
-
-  kept
-}
-
-expect without_passing_interest([
-  :declare(0, 1, 0),
-  :replace(1, [(2, 0), (3, 0)]),
-  :withdraw(1, 2),
-  :withdraw_all(0),
-  :report(0),
-]) == [Step.replace(1, [(3, 0)]), :withdraw(1, 2), :withdraw_all(0), :report(0)]
-
-// What a report says, and the line and the deadlines that it leaves.
-data Outcome {
-  notices: Map<Int, Notice<List<Int>>>,
-  line: List<Int>,
-  deadlines: List<MonotonicTime?>,
-}
-
-// The registry begins with no limit, so lingers that began then may have to give way later.
-fn outcomes(is_urgent: Bool, linger: Duration, steps: [Step]) -> List<Outcome> {
-  urgency: fn(List<Int>) -> Int = if is_urgent { uneven_urgency } else { all_equal }
-  var registry =
-    Registry<Int, Int, Int, List<Int>, Room>.new(combine_rates(_, :fastest), linger, urgency)
-  var now = MonotonicTime.distant_past() + 24h, found = List<Outcome>()
-  for step in steps {
-    match step {
-      :declare(holder, key, choice) => registry.declare(holder, key, choice)
-      :withdraw(holder, key) => registry.withdraw(holder, key)
-      :replace(holder, list) =>
-        registry.replace(holder, Map.of(list, ((key, choice)) => (Int(key), Int(choice))))
-      :withdraw_all(holder) => registry.withdraw_all(holder)
-      :set_room(choice) => if choice == 0 {
-        registry.lift_limit()
-      } else {
-        registry.set_room(choice)
-      }
-      :report(tick) => {
-        now += Duration.from_seconds(tick)
-        notices = registry.report(now)
-        deadlines = List.filled_by(keys, key => registry.lingers_until(key))
-        found.push(Outcome { notices, line: registry.waiting(), deadlines })
-      }
-    }
-  }
-
-  found
-}
-
-// This uses no model, so it also covers the ties that aren't promised.
-fn expect_no_trace(is_urgent: Bool, linger: Duration, steps: [Step]) {
-  expected = outcomes(is_urgent, linger, without_passing_interest(steps))
-  for at, outcome in outcomes(is_urgent, linger, steps) { expect outcome == expected[at] }
-}
-
-test "leaving out passing interest alters no report, line or deadline" (
-  is_urgent: Bool,
-  linger: Seconds,
-  steps: List<Step>,
-) {
-  expect_no_trace(is_urgent, Duration.from_seconds(linger), steps)
-}
-
-test "nor does it over long runs, in which deadlines often tie" {
-  steps = long_run_with_rooms(each(3, 20), seed: each(0..8))
-  expect_no_trace(each(true, false), each(4s, 1h), steps)
+test "the model agrees on Sets in a long run" {
+  expect_model_agrees(sets(each(0s, 4s)), long_run())
 }
