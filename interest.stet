@@ -519,7 +519,7 @@ spec fn has_its_ticket<K: Key + Copy + Owned>(before: Line<K>, key: K, place: Pl
   if before.place(key) is some(kept) {
     place.ticket == kept.ticket
   } else {
-    place.ticket >= before.next_ticket
+    place.ticket >= before.next_ticket()
   }
 }
 

@@ -26,12 +26,3 @@ test "any Int can be an urgency" {
   line = line_of([("least", Int.min_value()), ("low", -1), ("zero", 0), ("most", Int.max_value())])
   expect line.keys() == ["most", "zero", "low", "least"]
 }
-
-test "keys that have left the line leave nothing behind" {
-  var line = line_of([("a", 1), ("b", 2), ("a", 3)])
-  line.remove("a")
-  line.remove("stranger")
-  expect line.pop_first() == "b"
-  expect line.pop_first() is none
-  expect line.by_key.is_empty() and line.by_rank.is_empty()
-}

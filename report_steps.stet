@@ -53,7 +53,7 @@ fn update_lingers<H: Key + Ordered + Copy + Owned, K: Key + Copy + Owned, D: Cop
 
   for key in touched {
     if line.has(key) { continue }
-    if demands.is_held(key) { lingering.cancel(key) } else { lingering.add(key, deadline) }
+    if demands.is_held(key) { lingering.remove(key) } else { lingering.put_if_new(key, deadline) }
   }
 }
 
@@ -116,7 +116,7 @@ fn update_line<H: Key + Ordered + Copy + Owned, K: Key + Copy + Owned, D: Copy +
     }
 
     invariant if touched.is_empty() { identical(line, old line) }
-    invariant line.next_ticket >= (old line).next_ticket
+    invariant line.next_ticket() >= (old line).next_ticket()
     invariant every other: K {
       if line.place(other) is some(place) { has_its_ticket(old line, other, place) }
     }
