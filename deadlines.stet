@@ -19,7 +19,11 @@ pub fn Deadlines.put_if_new(edit self, key: K, deadline: MonotonicTime) {
 
 pub fn Deadlines.remove(edit self, key: K) { @queue.remove(key) }
 
+pub fn Deadlines.has_due(self, now: MonotonicTime) -> Bool {
+  @earliest() is some(first) and first <= now
+}
+
 // Removes and returns the key at the front, if its deadline is at or before `now`.
 pub fn Deadlines.pop_due(edit self, now: MonotonicTime) -> K? {
-  if try @earliest() > now { none } else { @queue.pop_first() }
+  if @has_due(now) { @queue.pop_first() } else { none }
 }

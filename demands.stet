@@ -59,11 +59,12 @@ pub fn Demands.combined<H, K, D, C: Owned>(self, key: K, combine: fn([D]) -> C) 
   combine(holders.members.values())
 }
 
-// Returns the turn of the earliest demand that stands on a key. A key with none comes after them
-// all.
+// Returns the turn of the earliest demand that stands on a held key.
 pub fn Demands.first_turn(self, key: K) -> Int {
-  var first = @next_turn
-  holders = @by_key.get(key) else return first
+  proved require @is_held(key)
+
+  holders = @by_key[key]
+  var first = Int.max_value()
   for entry in holders.members.iter() {
     invariant every later in _rest.entries() { holders.members.has(later.key) }
 

@@ -8,7 +8,7 @@ import ./demands { Demands }
 import ./line { Line, Place }
 import ./sameness
 
-part report_steps
+part report_steps, ties
 
 // Lets the registry tell whether two demands are the very same. Most types meet this by themselves.
 // A record that keeps a float, a Set or a Map in a private field has to say
@@ -58,7 +58,7 @@ pub type Registry<H: Key + Ordered + Copy + Owned, K: Key + Copy + Owned, D: Com
   // The keys that were held at the last report, but found no room.
   internal readonly line: Line<K>,
   // The held, supplied or waiting keys whose demands have changed since the last report. The next
-  // report needn't combine any others, unless it starts them.
+  // report needn't combine any others, unless it starts them. Its order means nothing (ties.stet).
   touched: Set<K>,
   // Whether the room has changed since the last report, even if it was then changed back.
   has_new_room: Bool,
@@ -434,29 +434,28 @@ pub fn Registry.report(edit self, now: MonotonicTime) -> Map<K, Notice<C>> {
   claim @touched.is_empty()
   claim identical(@demands, old @demands)
 
-  touched = in_turn(replace(edit @touched, Set()), @supplied, @line, @demands)
+  // Even an empty Set is replaced, since it keeps the memory of keys that came and went.
+  touched = replace(edit @touched, Set())
+  if touched.is_empty() and not @has_new_room and not @lingering.has_due(now) { return Map() }
+
+  var keys = sort_touched(touched, @supplied, @line, @demands)
+  room = @room?.most_keys()
   @has_new_room = false
 
   // Lingers are canceled before any key is stopped, so that a key that's held again survives.
-  update_lingers(edit @lingering, touched, @demands, @line, now + @linger)
+  update_lingers(edit @lingering, keys.running, @demands, now + @linger)
 
-  // With a room, a key only starts by way of the line, so that it can't pass those that wait. The
-  // same goes for a line that's left from before the limit was lifted.
-  room = @room?.most_keys()
-  has_line = room is not none or @line.size() > 0
-  if has_line {
-    update_line(edit @line, touched, @demands, @supplied, @combine, @urgency)
+  // New keys join the line, so that they can't pass those that wait. With no limit and no line left
+  // from one, they're spared that, and the urgency function isn't called.
+  if room is not none or @line.size() > 0 {
+    update_line(edit @line, keys.waiting, @demands, @combine, @urgency)
+    update_line(edit @line, keys.new, @demands, @combine, @urgency)
+    keys.new = []
   }
 
   var notices = end_lingers(edit @lingering, edit @supplied, now, room, @line.size())
-  prove was_due or every key: K { not notices.has(key) }
-  prove if notices.size > 0 { notices.has(notices.key_at(0)) }
-  prove was_due or (notices.size == 0 and @supplied.size == old @supplied.size)
-  supply_touched(edit @supplied, edit notices, touched, @demands, @line, @combine)
-  if has_line {
-    start_waiting(edit @line, edit @supplied, edit notices, room, @demands, @combine)
-  }
-
+  change_running(edit @supplied, edit notices, keys.running, @demands, @combine)
+  start_keys(edit @line, take keys.new, edit @supplied, edit notices, room, @demands, @combine)
   notices
 }
 
