@@ -8,7 +8,7 @@ import ./demands { Demands }
 import ./line { Line, Place }
 import ./sameness
 
-part report_steps, ties
+part report_rules, report_steps, ties
 
 // Lets the registry tell whether two demands are the very same. Most types meet this by themselves.
 // A record that keeps a float, a Set or a Map in a private field has to say
@@ -326,113 +326,33 @@ pub fn Registry.next_report_at(self) -> NextReport {
 // A key that this report is the first to find unwanted lingers until `now + linger`, unless a
 // held key needs its room before then, or the room is lowered.
 pub fn Registry.report(edit self, now: MonotonicTime) -> Map<K, Notice<C>> {
-  // Starts and stops alternate, and the notices are all that changes what's supplied.
-  claim every key: K {
-    leads_to(result.get(key), (old @supplied).get(key), @supplied.get(key))
-  }
+  spec before = Before { supplied: old @supplied, lingering: old @lingering, line: old @line }
+  spec limit = (old @room)?.most_keys()
 
-  claim has_stops_first(result)
-
-  // A held key is never stopped. It either runs or waits, and without a room it runs.
+  // report_rules.stet spells out these rules.
+  claim supply_follows_notices(result, before, @supplied) and has_stops_first(result)
+  claim held_keys_run_or_wait(result, @demands, @supplied, @lingering, @line)
+  claim unwanted_keys_linger(result, @demands, before, @supplied, @lingering, limit, now, @linger)
+  claim only_held_keys_wait(result, @demands, @line, limit) and tickets_are_kept(before, @line)
+  claim no_room_is_wasted(@demands, @supplied, @line, limit)
+  claim no_surplus_is_added(@demands, before, @supplied, limit)
+  claim @touched.is_empty() and identical(@demands, old @demands)
   claim every key: K {
-    if @demands.is_held(key) {
-      result.get(key) is not some(:stop)
-        and @supplied.has(key) != @is_waiting(key)
-        and @lingers_until(key) is none
+    if not @is_waiting(key) and @combined(key) returns some(wanted) {
+      is_supplied_at(key, wanted, result, before, @supplied)
     }
   }
 
   claim every key: K {
-    if @is_waiting(key) {
-      @room?.most_keys() is not none and @demands.is_held(key) and not result.has(key)
+    if urgency_of(@demands, key, @combine, @urgency) returns some(urgency) {
+      goes_by_urgency(key, urgency, result, before, @line)
     }
   }
 
-  // Unless it waits, it's supplied at its combined demand.
-  claim every key: K {
-    if not @is_waiting(key) {
-      if @combined(key) returns some(wanted) { is_same(@supplied.get(key), some(wanted)) }
-    }
-  }
-
-  // The supplier then hears of it exactly when that isn't the demand that it had.
-  claim every key: K {
-    if not @is_waiting(key) {
-      if @combined(key) returns some(wanted) {
-        result.has(key) != is_same((old @supplied).get(key), some(wanted))
-      }
-    }
-  }
-
-  // A key waits only if all the room is taken by held keys.
-  claim @waiting_count() == 0
-    or (has_none_free(@room?.most_keys(), @supplied.size) and every key: K {
-      if @supplied.has(key) { @demands.is_held(key) }
-    })
-
-  // The supplier is only left over its room if it was over already. Then every running key is held,
-  // and none was started.
-  claim if is_exceeded(@room?.most_keys(), @supplied.size) {
-    @supplied.size <= old @supplied.size and every key: K {
-      if @supplied.has(key) { @demands.is_held(key) and (old @supplied).has(key) }
-    }
-  }
-
-  // A waiting key's urgency is that of its present demand. It keeps its ticket, and a newcomer gets
-  // a later one.
-  claim every key: K {
-    if @line.place(key) is some(place) {
-      if urgency_of(@demands, key, @combine, @urgency) returns some(urgency) {
-        place.urgency == urgency
-      }
-    }
-  }
-
-  claim every key: K {
-    if @line.place(key) is some(place) { has_its_ticket(old @line, key, place) }
-  }
-
-  // No key starts while one that's more urgent, or as urgent and longer in the line, is left
-  // waiting.
-  claim every key: K, other: K {
-    if result.get(key) is some(:start(_)) and @line.place(other) is some(place) {
-      if urgency_of(@demands, key, @combine, @urgency) returns some(urgency) {
-        urgency > place.urgency
-          or (urgency == place.urgency and not came_earlier(old @line, other, key))
-      }
-    }
-  }
-
-  // A caller who waits for next_report_at misses nothing, not even the beginning of a linger.
+  // A caller who waits for next_report_at misses nothing, and its loop doesn't spin.
   spec was_due = old is_due(@next_report_at(), now)
-  claim was_due or result.is_empty()
-  claim was_due or every key: K { @lingers_until(key) == (old self).lingers_until(key) }
-  claim was_due or every key: K { @line.place(key) == (old @line).place(key) }
-
-  // Nor does its loop spin, since the next report is never due already.
+  claim was_due or (result.is_empty() and no_key_moved(before, @lingering, @line))
   claim not is_due(@next_report_at(), now)
-
-  // An unwanted key is stopped when its time is up, and nothing else is said of it. It's only
-  // stopped sooner if that leaves no room to spare, and no key with an earlier deadline lingering.
-  claim every key: K {
-    if not @demands.is_held(key) {
-      deadline = (old self).lingers_until(key) else (now + @linger)
-      if not (old @supplied).has(key) {
-        not result.has(key)
-      } else if deadline <= now {
-        result.get(key) is some(:stop)
-      } else if result.has(key) {
-        result.get(key) is some(:stop)
-          and has_none_free(@room?.most_keys(), @supplied.size)
-          and is_earliest(@lingering, deadline)
-      } else {
-        @lingers_until(key) == deadline
-      }
-    }
-  }
-
-  claim @touched.is_empty()
-  claim identical(@demands, old @demands)
 
   // Even an empty Set is replaced, since it keeps the memory of keys that came and went.
   touched = replace(edit @touched, Set())
@@ -500,30 +420,4 @@ pub spec fn has_stops_first<K: Key + Copy, C: Copy>(notices: Map<K, Notice<C>>) 
       if entries[later].value is :stop { entries[earlier].value is :stop }
     }
   }
-}
-
-spec fn has_none_free(room: Room?, keys: Int) -> Bool { room is some(most) and keys >= most }
-spec fn is_exceeded(room: Room?, keys: Int) -> Bool { room is some(most) and keys > most }
-
-// Whether no lingering key has a deadline before `time`.
-spec fn is_earliest<K: Key + Copy + Owned>(lingering: Deadlines<K>, time: MonotonicTime) -> Bool {
-  every key: K {
-    if lingering.get(key) is some(deadline) { time <= deadline }
-  }
-}
-
-// Whether a key has the ticket that it had in `before`, or if it wasn't there, a later one than any
-// that was.
-spec fn has_its_ticket<K: Key + Copy + Owned>(before: Line<K>, key: K, place: Place) -> Bool {
-  if before.place(key) is some(kept) {
-    place.ticket == kept.ticket
-  } else {
-    place.ticket >= before.next_ticket()
-  }
-}
-
-// Whether `key` was in the line, and `other` joined it later or wasn't there.
-spec fn came_earlier<K: Key + Copy + Owned>(line: Line<K>, key: K, other: K) -> Bool {
-  line.place(key) is some(first)
-    and not (line.place(other) is some(second) and second.ticket <= first.ticket)
 }

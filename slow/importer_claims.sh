@@ -87,9 +87,62 @@ END
   stet prove --thorough || { echo "not proved with a room"; status=1; }
 }
 
+# The report's rules are private spec functions, which an importer's proofs have to see through.
+# This states them in a user's terms. Takes the types of a holder, a key and a demand.
+prove_rules_for() {
+  cat > src/main.stet <<END
+must only panic explicitly
+
+import shared/interest { Notice, Registry, Room, is_due, is_same }
+
+pub type Sensors = Registry<$1, $2, $3, $3, Room>
+
+fn first_wins(demands: [$3]) -> $3 { demands.first() else panic("there's always a demand") }
+
+pub fn hear(edit sensors: Sensors, holder: $1, key: $2, now: MonotonicTime) -> Map<$2, Notice<$3>> {
+  spec before = old sensors
+  spec is_held = before.demand(holder, key) is not none
+  spec is_unheld = every anyone: $1 { before.demand(anyone, key) is none }
+  spec deadline = before.lingers_until(key) else (now + before.linger)
+
+  claim if is_held { result.get(key) is not some(:stop) and sensors.lingers_until(key) is none }
+  claim if sensors.is_waiting(key) {
+    not is_unheld and not result.has(key) and sensors.room is some(room)
+      and sensors.supplied.size >= room
+  }
+
+  claim if sensors.room is some(room) and sensors.supplied.size > room {
+    result.get(key) is not some(:start(_))
+  }
+
+  claim if not sensors.is_waiting(key) and sensors.combined(key) returns some(wanted) {
+    is_same(sensors.supplied.get(key), some(wanted))
+      and result.has(key) != is_same(before.supplied.get(key), some(wanted))
+  }
+
+  claim if is_unheld and before.supplied.has(key) and sensors.room is none {
+    sensors.lingers_until(key) == if deadline > now { some(deadline) } else { none }
+  }
+
+  claim is_due(before.next_report_at(), now)
+    or (result.is_empty() and sensors.is_waiting(key) == before.is_waiting(key))
+  claim sensors.waiting().has(key) == sensors.is_waiting(key)
+  claim if sensors.next_report_at() is :at(time) { time > now }
+
+  sensors.report(now)
+}
+
+fn main() { _ = Sensors.with_room(first_wins, room: 100) }
+END
+
+  stet prove --thorough || { echo "the rules aren't proved for $1, $2 and $3"; status=1; }
+}
+
 status=0
 prove_for Text Text Int Int 'demands.max() else 0'
 prove_for Int Int F64 '(F64, Int)' '(demands.sum(), demands.size)'
 prove_for '(Int, Int)' Sensor Watch 'List<Watch>' 'copy demands'
 prove_with_room
+prove_rules_for Text Text Int
+prove_rules_for Int '(Int, Text)' F64
 exit $status
