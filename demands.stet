@@ -3,16 +3,55 @@
 import sorted { SortedMap }
 
 // One key's demands, or one holder's keys. A collection keeps the memory of entries that it has
-// lost, so this notes the most that it has had since it was last shrunk.
+// lost, so `peak` is the greatest size that a removal has left since it was last shrunk.
 type Group<T> { members: T, peak: Size = 0 }
 
-// Takes the size that a removal has left, and returns whether to shrink the group now. That waits
-// until three quarters have gone, so those removals pay for it.
-fn Group.should_shrink(edit self, size: Size) -> Bool {
-  @peak = max(@peak, size)
-  if size >= @peak / 4 { return false }
-  @peak = size
-  true
+// What a Group needs of its collection.
+trait Members {
+  type Member
+
+  // Removes a member, and returns how many are left.
+  remove_member(edit self, member: Self.Member) -> Size uses nothing
+  shrink(edit self) uses nothing
+}
+
+SortedMap<H: Key + Ordered + Copy + Owned, D: Copy + Owned> is Members {
+  fn remove_member(edit self, member: H) -> Size {
+    _ = @remove(member)
+    @size
+  }
+
+  // A SortedMap can't be shrunk in place, but a copy has no spare capacity.
+  fn shrink(edit self) { self = copy self }
+}
+
+Map<K: Key + Copy + Owned, V> is Members {
+  fn remove_member(edit self, member: K) -> Size {
+    _ = @swap_remove(member)
+    @size
+  }
+
+  fn shrink(edit self) { @shrink_to_fit() }
+}
+
+// Takes a member out of a group, and removes the group if that empties it. Otherwise it's shrunk
+// once three quarters have gone, so that those removals pay for it.
+fn leave_group<Name: Key, T: Members>(
+  edit groups: Map<Name, Group<T>>,
+  name: Name,
+  member: T.Member,
+) {
+  proved require groups.has(name)
+
+  edit group = groups[name]
+  left = group.members.remove_member(member)
+  group.peak = max(group.peak, left)
+  if left == 0 {
+    _ = groups.swap_remove(name)
+  } else if left < group.peak / 4 {
+    group.members.shrink()
+    group.peak = left
+  }
 }
 
 // Neither map keeps an empty entry, so a key or a holder that has gone costs no memory.
@@ -108,24 +147,8 @@ pub fn Demands.remove(edit self, holder: H, key: K) -> Bool {
   claim @differs_only_at(old self, holder, key)
 
   if @get(holder, key) is none { return false }
-
-  edit holders = @by_key[key]
-  _ = holders.members.remove(holder)
-  if holders.members.is_empty() {
-    @by_key.swap_remove(key)
-  } else if holders.should_shrink(holders.members.size) {
-    // A SortedMap can't be shrunk in place, but a copy has no spare capacity.
-    holders.members = copy holders.members
-  }
-
-  edit keys = @by_holder[holder]
-  keys.members.swap_remove(key)
-  if keys.members.is_empty() {
-    @by_holder.swap_remove(holder)
-  } else if keys.should_shrink(keys.members.size) {
-    keys.members.shrink_to_fit()
-  }
-
+  leave_group(edit @by_key, key, holder)
+  leave_group(edit @by_holder, holder, key)
   true
 }
 
