@@ -58,7 +58,7 @@ fn leave_group<Name: Key, T: Members>(
 pub type Demands<H: Key + Ordered + Copy + Owned, K: Key + Copy + Owned, D: Copy + Owned> {
   // Holders are sorted so that the order of a key's demands doesn't depend on who came first.
   by_key: Map<K, Group<SortedMap<H, D>>>,
-  // Each key has its demand's turn. A demand that's declared later gets a higher one.
+  // Each key has its demand's turn (ties.stet). A demand that's declared later gets a higher one.
   by_holder: Map<H, Group<Map<K, Int>>>,
   next_turn: Int,
 }

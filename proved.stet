@@ -102,7 +102,7 @@ pub fn passing_interest_produces_nothing<D: Comparable + Copy + Owned, C: Compar
 
 // Whatever happens between two reports, if the same keys end up held and the room ends up as it
 // was, then the second report starts no key, ends no linger before its time, and resets no wait.
-pub fn passing_interest_takes_no_room<D: Comparable + Copy + Owned, C: Comparable + Copy + Owned, R: Limit + Plain>(
+pub fn undone_edits_displace_no_key<D: Comparable + Copy + Owned, C: Comparable + Copy + Owned, R: Limit + Plain>(
   edit registry: Registry<Int, Int, D, C, R>,
   first: MonotonicTime,
   steps: [Step<D, R>],
@@ -146,7 +146,7 @@ pub fn passing_interest_takes_no_room<D: Comparable + Copy + Owned, C: Comparabl
 
 // A supplier that acts on a report's notices one by one is within its room after each start. If it
 // was within its room to begin with, then it is after every notice.
-pub fn room_is_never_exceeded<D: Comparable + Copy + Owned, C: Comparable + Copy + Owned, R: Limit + Plain>(
+pub fn no_start_exceeds_the_room<D: Comparable + Copy + Owned, C: Comparable + Copy + Owned, R: Limit + Plain>(
   edit registry: Registry<Int, Int, D, C, R>,
   now: MonotonicTime,
 ) -> ProofOnly<Bool> {
@@ -241,8 +241,8 @@ fn call_rules<D: Comparable + Copy + Owned, C: Comparable + Copy + Owned, R: Lim
 ) {
   _ = combined_demand_is_fresh(registry, 0)
   _ = passing_interest_produces_nothing(edit registry, now, [], now, 0)
-  _ = passing_interest_takes_no_room(edit registry, now, [], now, 0)
-  _ = room_is_never_exceeded(edit registry, now)
+  _ = undone_edits_displace_no_key(edit registry, now, [], now, 0)
+  _ = no_start_exceeds_the_room(edit registry, now)
   _ = next_report_has_a_stop(edit registry, now)
 }
 

@@ -158,8 +158,8 @@ spec fn unwanted_keys_linger<H: Key + Ordered + Copy + Owned, K: Key + Copy + Ow
   }
 }
 
-spec fn has_none_free(room: Room?, keys: Int) -> Bool { room is some(most) and keys >= most }
-spec fn is_exceeded(room: Room?, keys: Int) -> Bool { room is some(most) and keys > most }
+spec fn has_none_free(room: Room?, count: Int) -> Bool { room is some(most) and count >= most }
+spec fn is_exceeded(room: Room?, count: Int) -> Bool { room is some(most) and count > most }
 
 // Whether no lingering key has a deadline before `time`.
 spec fn is_earliest<K: Key + Copy + Owned>(lingering: Deadlines<K>, time: MonotonicTime) -> Bool {

@@ -103,7 +103,7 @@ fn end_lingers<K: Key + Copy + Owned, C: Copy + Owned>(
   edit supplied: Map<K, C>,
   now: MonotonicTime,
   room: Room?,
-  waiting: Size,
+  waiting_count: Size,
 ) -> Map<K, Notice<C>> {
   proved require every key: K {
     if lingering.get(key) is not none { supplied.has(key) }
@@ -116,7 +116,7 @@ fn end_lingers<K: Key + Copy + Owned, C: Copy + Owned>(
         and not supplied.has(key)
         and (old lingering).get(key) is some(deadline)
         and is_earliest(lingering, deadline)
-        and (deadline <= now or has_none_free(room, supplied.size + waiting))
+        and (deadline <= now or has_none_free(room, supplied.size + waiting_count))
     } else {
       lingering.get(key) == (old lingering).get(key)
         and identical(supplied.get(key), (old supplied).get(key))
@@ -126,7 +126,7 @@ fn end_lingers<K: Key + Copy + Owned, C: Copy + Owned>(
   claim supplied.size == (old supplied).size - result.size
   claim every key: K {
     if lingering.get(key) is some(deadline) {
-      deadline > now and not is_exceeded(room, supplied.size + waiting)
+      deadline > now and not is_exceeded(room, supplied.size + waiting_count)
     }
   }
 
@@ -140,7 +140,7 @@ fn end_lingers<K: Key + Copy + Owned, C: Copy + Owned>(
           and not supplied.has(other)
           and (old lingering).get(other) is some(deadline)
           and is_earliest(lingering, deadline)
-          and (deadline <= now or has_none_free(room, supplied.size + waiting))
+          and (deadline <= now or has_none_free(room, supplied.size + waiting_count))
       } else {
         lingering.get(other) == (old lingering).get(other)
           and identical(supplied.get(other), (old supplied).get(other))
@@ -148,7 +148,7 @@ fn end_lingers<K: Key + Copy + Owned, C: Copy + Owned>(
     }
 
     // While room is short, the earliest deadline counts as due, however far off it is.
-    is_short = is_over(room, supplied.size + waiting)
+    is_short = is_over(room, supplied.size + waiting_count)
     key = lingering.pop_due(if is_short { MonotonicTime.distant_future() } else { now }) else break
     supplied.swap_remove(key)
     stops[key] = :stop
@@ -324,5 +324,5 @@ fn start_keys<H: Key + Ordered + Copy + Owned, K: Key + Copy + Owned, D: Copy + 
   }
 }
 
-fn is_full(room: Room?, keys: Int) -> Bool { room is some(most) and keys >= most }
-fn is_over(room: Room?, keys: Int) -> Bool { room is some(most) and keys > most }
+fn is_full(room: Room?, count: Int) -> Bool { room is some(most) and count >= most }
+fn is_over(room: Room?, count: Int) -> Bool { room is some(most) and count > most }

@@ -1,8 +1,7 @@
-// The order in which a report takes its keys, which is what settles ties. Three things come into
-// it.
+// The order in which a report takes its keys, which is what settles ties. These terms come into it:
 //
-// - A turn belongs to a demand, and says when it was declared (demands.stet). It only matters at
-//   the first report that finds its key held.
+// - A turn belongs to a demand, and says when it was declared (demands.stet). It only matters at a
+//   report that finds its key neither running nor waiting.
 // - A ticket belongs to a key in the line or among the deadlines, and says when the key joined
 //   (queue.stet). A report gives out tickets in the order that's chosen here.
 // - A rank is where a key stands there. That goes by its urgency or deadline, and then its ticket.

@@ -21,7 +21,7 @@ type Step =
   | report
 
 type Steps = List<Step> where it.size <= 6
-type Limit = no_limit | tight | loose
+type RoomSize = no_limit | tight | loose
 
 // Whether the crowd's numbers are below or above those of the rounds.
 type Side = below | above
@@ -56,12 +56,12 @@ fn memory_left() -> Int {
   runtime.read(:memory_left) else panic("the work has a limit")
 }
 
-fn expect_little_growth(side: Side, linger: Duration, limit: Limit, steps: [Step]) {
+fn expect_little_growth(side: Side, linger: Duration, room: RoomSize, steps: [Step]) {
   crowd = List.filled_by(crowd_size, n => n + if side is :below { -crowd_size } else { 1000 })
   growth = tasks.isolated(limits: tasks.Limits { memory: 1 << 30 }, () => {
     var registry = Rates.new(fastest, linger)
-    if limit is :tight { registry.set_room(2) }
-    if limit is :loose { registry.set_room(crowd_size) }
+    if room is :tight { registry.set_room(2) }
+    if room is :loose { registry.set_room(crowd_size) }
     for own in 0..first_rounds { take_round(edit registry, own, crowd, steps) }
     before = memory_left()
     for own in first_rounds..first_rounds + later_rounds {
@@ -81,10 +81,10 @@ fn expect_little_growth(side: Side, linger: Duration, limit: Limit, steps: [Step
 test "a round costs memory for what it leaves, and not for what passed" (
   side: Side,
   lingers: Bool,
-  limit: Limit,
+  room: RoomSize,
   steps: Steps,
 ) {
-  expect_little_growth(side, if lingers { 1h } else { 0s }, limit, steps)
+  expect_little_growth(side, if lingers { 1h } else { 0s }, room, steps)
 }
 
 test "a holder keeps nothing for the keys that it dropped" {
