@@ -73,5 +73,17 @@ inline fn sort_touched<H: Key + Ordered + Copy + Owned, K: Key + Copy + Owned, D
   if positions.size > 1 { positions.sort_by_int(position => position) }
   if turns.size > 1 { turns.sort_by_int(pair => pair.0) }
   running = positions.map(position => copy supplied.key_at(position))
-  ReportKeys { running, waiting, new: turns.map(pair => pair.1) }
+  new = turns.map(pair => pair.1)
+
+  // Without these steps, the proof takes a long search, which each importer's would repeat.
+  prove every at in 0..running.size { supplied.position(running[at]) == positions[at] }
+  prove every key in touched {
+    if supplied.position(key) is some(position) { positions.has(position) }
+  }
+
+  prove every key in touched {
+    supplied.has(key) or line.has(key) or turns.any(pair => pair.1 == key)
+  }
+
+  ReportKeys { running, waiting, new }
 }
