@@ -41,6 +41,9 @@ inline fn sort_touched<H: Key + Ordered + Copy + Owned, K: Key + Copy + Owned, D
   }
 
   var positions = List<Int>(), waiting = List<K>(), turns = List<(Int, K)>()
+
+  // At least this many are new. Growing to that by doubling would raise a report's peak memory.
+  turns.reserve_exact(max(touched.size - supplied.size - line.size(), 0))
   for key in touched {
     invariant positions.all_distinct(position => position) and turns.all_distinct(pair => pair.1)
     invariant every position in positions {
